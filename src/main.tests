@@ -1,0 +1,115 @@
+// These tests run the real main on a simulated network and clock, so a wait takes no time and a
+// race can be repeated.
+import server/scenarios { checkpoint, send_sigterm, wait, write_bytes }
+
+fn with_server(scenario: fn()) {
+  scenarios.run(main, settings: ["--listen", "127.0.0.1:8090"], scenario)
+}
+
+// Sends lines on the named connection, which stays open, and returns the lines that come back.
+fn send(connection: Str, lines: [Str]) -> List<Text> {
+  text = lines.map(line => "{line}\n").join("")
+  write_bytes(connection, text, 1s).bytes().utf8_lossy().lines().map(line => copy line)
+}
+
+// Sends a call that has exactly one reply.
+fn ask(connection: Str, line: Str) -> Text {
+  [reply] = send(connection, [line]) else panic("expected one reply")
+  reply
+}
+
+fn create(surfaces: [Str]) -> Text {
+  `{"id":1,"call":"create","surfaces":[` + surfaces.join(",") + "]}"
+}
+
+const front = `{"curvature":0.02,"gap":3,"opening":10,"index":1.5}`
+const back = `{"curvature":0,"gap":98,"opening":10,"index":1}`
+const release_first = `{"id":2,"call":"release","design":1}`
+
+test "a handle can be released once, and is never given out again" with scenarios {
+  with_server(() => {
+    expect ask("a", create([front, back])) == `{"type":"created","id":1,"design":1}`
+    expect ask("a", release_first) == `{"type":"released","id":2,"design":1}`
+    expect ask("a", create([front, back])) == `{"type":"created","id":1,"design":2}`
+    expect ask("a", release_first).starts_with(`{"type":"error","id":2,"code":"no_such_design"`)
+  })
+}
+
+test "a client can't release another's design" with scenarios {
+  with_server(() => {
+    _ = ask("a", create([front, back]))
+    expect ask("b", release_first).contains(`"code":"no_such_design"`)
+    expect ask("a", release_first).contains(`"type":"released"`)
+  })
+}
+
+test "a connection holds 256 designs, and a release makes room" with scenarios {
+  with_server(() => {
+    line = create([front])
+    replies = send("a", List.filled(257, line[..]))
+    expect replies[255] == `{"type":"created","id":1,"design":256}`
+    expect replies[256].contains(`"code":"too_many_designs"`)
+    _ = ask("a", release_first)
+    expect ask("a", line) == `{"type":"created","id":1,"design":257}`
+  })
+}
+
+test "a bad call is told what's wrong, and the connection carries on" with scenarios {
+  with_server(() => {
+    cases = [
+      (create([]), "must have 1 to 64 surfaces"),
+      (create(List.filled(65, back)), "must have 1 to 64 surfaces"),
+      (create([front.replace("0.02", "0.3")]), "wider than its sphere"),
+      (create([front, back.replace("98", "-1")]), `surfaces[1].gap\": must be 0 to 10000`),
+      (create([front.replace("1.5", "0.5")]), "must be 1 to 5"),
+      (create([front.replace("1.5", `"NaN"`)]), "index"),
+      (create([front.replace("1.5", "1e999")]), "index"),
+      (create([front.replace("}", `,"conic":-1}`)]), "conic"),
+      (`{"id":1,"call":"release","design":1,"force":true}`, "force"),
+      (`{"id":1,"call":"polish"}`, "call"),
+    ]
+    for (line, complaint) in cases {
+      reply = ask("a", line)
+      expect reply.starts_with(`{"type":"error","id":1,"code":"bad_call"`)
+      expect reply.contains(complaint)
+    }
+
+    expect ask("a", create(List.filled(64, back))) == `{"type":"created","id":1,"design":1}`
+  })
+}
+
+test "a line that isn't a call closes the connection" with scenarios {
+  with_server(() => {
+    reply = write_bytes("a", each("hello", `{"call":"release"}`, "") + "\n{release_first}\n", 1s)
+    expect reply.bytes().utf8_lossy().lines().size == 1
+    expect reply.bytes().starts_with(`{"type":"error","code":"not_a_call"`)
+    expect reply.is_closed()
+  })
+}
+
+test "a line that is too long closes the connection" with scenarios {
+  with_server(() => {
+    expect ask("a", " ".repeat(65_537)).starts_with(`{"type":"error","code":"line_too_long"`)
+  })
+}
+
+test "a silent client is only dropped if it has never made a handle" with scenarios {
+  with_server(() => {
+    _ = ask("a", create([front, back]))
+    _ = ask("b", release_first)
+    wait(5m)
+    expect send("b", [])[0].contains(`"code":"idle"`)
+    expect ask("a", release_first).contains(`"type":"released"`)
+  })
+}
+
+test "a shutdown doesn't wait for an idle client" with scenarios {
+  with_server(() => {
+    _ = ask("a", create([front, back]))
+    since = checkpoint()
+    send_sigterm()
+    expect since.exit_codes() == [0]
+    elapsed_ms = checkpoint().at - since.at
+    expect elapsed_ms < 1000
+  })
+}

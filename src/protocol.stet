@@ -1,0 +1,51 @@
+// The messages on the wire. Each is one line of JSON, and README.md describes them.
+import format { Flat }
+import json { Json }
+import ./design { Design }
+
+pub type Call = create(Design) | release(OnDesign)
+pub Call is Json { tag = :member("call") }
+
+pub data OnDesign { design: Int }
+
+pub type Reply = created(OnDesign) | released(OnDesign) | error(Refusal)
+pub Reply is Json { tag = :member("type") }
+
+pub data Refusal { code: Code, message: Text }
+
+pub type Code =
+  | bad_call
+  | no_such_design
+  | too_many_designs
+  | server_full
+  | not_a_call
+  | line_too_long
+  | idle
+  | shutting_down
+
+// `id` is the client's own, and comes back with each reply to the call.
+pub data Request is Json { id: Int, call: Flat<Call> }
+
+// A response has no id if it's about the whole connection.
+pub data Response is Json { id: Int?, reply: Flat<Reply> }
+
+data Envelope is Json { id: Int }
+
+// Returns the id of the call on a line, or none if the line isn't a call at all.
+pub fn read_id(line: [u8]) -> Int? {
+  (json.decode<Envelope>(line) catch _ { return none }).id
+}
+
+// An unknown name is refused, since a misspelled setting would otherwise change an answer
+// unnoticed.
+pub fn read_call(line: [u8]) -> Call fails Refusal {
+  request = json.decode_strict<Request>(line, accepts_non_finite: false) catch e {
+    fail Refusal { code: :bad_call, message: e.public_message() }
+  }
+
+  request.call.value
+}
+
+pub fn line(id: Int?, reply: Reply) -> Text {
+  "{json.encode(Response { id, reply: Flat(reply) })}\n"
+}
