@@ -35,6 +35,18 @@ test "a handle can be released once, and is never given out again" with scenario
   })
 }
 
+test "focus answers for the design that a handle names" with scenarios {
+  with_server(() => {
+    _ = send("a", [create([front, back]), create([back])])
+    focus_first = `{"id":3,"call":"focus","design":1}`
+    expect ask("a", focus_first) == `{"type":"focus","id":3,"focal_length":100,"back_focus":98}`
+    expect ask("a", `{"id":4,"call":"focus","design":2}`) == `{"type":"afocal","id":4}`
+
+    _ = ask("a", release_first)
+    expect ask("a", focus_first).contains(`"code":"no_such_design"`)
+  })
+}
+
 test "a client can't release another's design" with scenarios {
   with_server(() => {
     _ = ask("a", create([front, back]))

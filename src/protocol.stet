@@ -2,13 +2,14 @@
 import format { Flat }
 import json { Json }
 import ./design { Design }
+import ./paraxial { Focus }
 
-pub type Call = create(Design) | release(OnDesign)
+pub type Call = create(Design) | release(OnDesign) | focus(OnDesign)
 pub Call is Json { tag = :member("call") }
 
 pub data OnDesign { design: Int }
 
-pub type Reply = created(OnDesign) | released(OnDesign) | error(Refusal)
+pub type Reply = created(OnDesign) | released(OnDesign) | focus(Focus) | afocal | error(Refusal)
 pub Reply is Json { tag = :member("type") }
 
 pub data Refusal { code: Code, message: Text }

@@ -30,6 +30,13 @@ pub fn Session.create(edit self, take design: Design) -> Int fails Refusal {
   @last_handle
 }
 
+pub fn Session.design(self, handle: Int) -> read Design fails Refusal {
+  claim succeeds == @designs.has(handle)
+  claim if succeeds { identical(@designs.get(handle), result) }
+
+  @designs.get(handle) else fail no_such_design(handle)
+}
+
 pub fn Session.release(edit self, handle: Int) fails Refusal {
   claim succeeds == (old @designs).has(handle)
   claim not @designs.has(handle) and @last_handle == old @last_handle

@@ -3,6 +3,7 @@ import net
 import tasks
 import server/config
 import server/listener
+import ./paraxial
 import ./protocol { Call, Code, OnDesign, Refusal, Reply }
 import ./session { Session }
 
@@ -46,6 +47,7 @@ fn run_call(edit session: Session, take call: Call) -> Reply fails Refusal {
       session.release(target.design)
       :released(target)
     }
+    :focus(target) => :focus(paraxial.focus(session.design(target.design)) else return :afocal)
   }
 }
 

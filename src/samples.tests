@@ -1,0 +1,32 @@
+// Designs that several modules' tests use.
+import ./design { Design, Surface }
+
+// Makes a design from rows of radius, gap, opening and index. A radius of 0 stands for flat.
+pub fn from_radii(rows: [(F64, F64, F64, F64)]) -> Design {
+  Design {
+    surfaces: rows.map(((radius, gap, opening, index)) => {
+      Surface { curvature: if radius == 0.0 { 0.0 } else { 1.0 / radius }, gap, opening, index }
+    }),
+  }
+}
+
+// A plano-convex lens with a focal length of 100 mm, whose sensor is at its focal point.
+pub fn singlet() -> Design { from_radii([(50.0, 3.0, 10.0, 1.5), (0.0, 98.0, 10.0, 1.0)]) }
+
+pub fn diverging() -> Design {
+  from_radii([(-50.0, 3.0, 10.0, 1.5), (0.0, 98.0, 12.0, 1.0)])
+}
+
+pub fn window() -> Design { from_radii([(0.0, 3.0, 10.0, 1.5), (0.0, 50.0, 20.0, 1.0)]) }
+
+// The textbook Cooke triplet, of 50 mm at f/5, in green light.
+pub fn triplet() -> Design {
+  from_radii([
+    (22.01359, 3.258956, 19.0, 1.6226),
+    (-435.76044, 6.007551, 19.0, 1.0),
+    (-22.21328, 0.999975, 10.0, 1.62366),
+    (20.29192, 4.750409, 7.6, 1.0),
+    (79.6836, 2.952076, 15.0, 1.6226),
+    (-18.39533, 42.20778, 15.0, 1.0),
+  ])
+}
