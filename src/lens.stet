@@ -1,0 +1,84 @@
+// A design placed in space, and the exact path of one ray through it.
+import ./design { Design, air }
+import ./vector { Vector, forward }
+
+// A spherical cap or a flat disc. Each has an axis of its own, since it may be out of true.
+pub data Face {
+  vertex: Vector,
+  axis: Vector,  // of length 1
+  curvature: F64,
+  opening: F64,
+  index_ratio: F64,  // the index before this face, over the index after it
+}
+
+pub data Lens { faces: List<Face>, last_vertex: F64 }
+
+// `direction` has a length of 1.
+pub data Ray { point: Vector, direction: Vector }
+
+// A ray that arrives is given as it leaves the last face.
+pub type Fate = arrived(Ray) | blocked | reflected
+
+pub fn Lens.new(design: Design) -> Lens {
+  var faces = List<Face>(), z = 0.0, gap = 0.0, index = air
+  for surface in design.surfaces {
+    z += gap
+    faces.push(Face {
+      vertex: Vector { x: 0.0, y: 0.0, z },
+      axis: forward,
+      curvature: surface.curvature,
+      opening: surface.opening,
+      index_ratio: index / surface.index,
+    })
+
+    gap = surface.gap
+    index = surface.index
+  }
+
+  Lens { faces, last_vertex: z }
+}
+
+pub fn Lens.trace(self, launched: Ray) -> Fate {
+  var ray = launched
+  for face in @faces {
+    match face.cross(ray) {
+      :arrived(bent) => ray = bent
+      :blocked => return :blocked
+      :reflected => return :reflected
+    }
+  }
+
+  :arrived(ray)
+}
+
+// Each test is written so that a NaN fails it.
+inline fn Face.cross(self, ray: Ray) -> Fate {
+  // Starting from where the ray comes closest to the vertex keeps the quadratic below accurate,
+  // however long the gap was. `near` and `hit` are measured from the vertex.
+  start = ray.point.minus(@vertex)
+  near = start.minus(ray.direction.times(start.dot(ray.direction)))
+
+  // The face is part of the surface where curvature * |p|^2 = 2 * (axis . p).
+  offset = @curvature * near.dot(near) - 2.0 * @axis.dot(near)
+  along_axis = @axis.dot(ray.direction)
+  cos_in_squared = along_axis * along_axis - @curvature * offset
+  if not (cos_in_squared > 0.0) { return :blocked }  // It misses the sphere.
+
+  cos_in = cos_in_squared.sqrt()
+  hit = near.plus(ray.direction.times(offset / (along_axis + cos_in)))
+  sag = @axis.dot(hit)
+  is_on_near_half = @curvature * sag <= 1.0
+  is_in_opening = 4.0 * (hit.dot(hit) - sag * sag) <= @opening * @opening
+  if not (is_on_near_half and is_in_opening) { return :blocked }
+
+  // Snell's law
+  cos_out_squared = 1.0 - @index_ratio * @index_ratio * (1.0 - cos_in_squared)
+  if cos_out_squared < 0.0 { return :reflected }
+
+  normal = @axis.minus(hit.times(@curvature))
+  direction = ray.direction.times(@index_ratio)
+    .plus(normal.times(cos_out_squared.sqrt() - @index_ratio * cos_in))
+  if not (direction.z > 0.0) { return :blocked }  // It has turned away from the sensor.
+
+  :arrived(Ray { point: @vertex.plus(hit), direction })
+}

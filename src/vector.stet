@@ -1,0 +1,21 @@
+// Points and directions in space. z runs along the lens's axis, from its first surface.
+
+pub data Vector { x: F64, y: F64, z: F64 }
+
+pub const forward = Vector { x: 0.0, y: 0.0, z: 1.0 }
+
+pub fn Vector.plus(self, other: Vector) -> Vector {
+  Vector { x: @x + other.x, y: @y + other.y, z: @z + other.z }
+}
+
+pub fn Vector.minus(self, other: Vector) -> Vector {
+  Vector { x: @x - other.x, y: @y - other.y, z: @z - other.z }
+}
+
+pub fn Vector.times(self, factor: F64) -> Vector {
+  Vector { x: @x * factor, y: @y * factor, z: @z * factor }
+}
+
+pub fn Vector.dot(self, other: Vector) -> F64 { @x * other.x + @y * other.y + @z * other.z }
+
+pub fn Vector.normalized(self) -> Vector { @times(1.0 / @dot(self).sqrt()) }
