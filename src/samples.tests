@@ -30,3 +30,11 @@ pub fn triplet() -> Design {
     (-18.39533, 42.20778, 15.0, 1.0),
   ])
 }
+
+// Turns generated numbers into a design with steep curves, which loses many of its rays.
+pub fn wild(rows: [(i8, u8, u8, u8)]) -> Design {
+  from_radii(rows.map(((bend, gap, opening, glass)) => {
+    radius = if bend == 0 { 0.0 } else { 1280.0 / F64(bend) }
+    (radius, F64(gap) / 10.0, 19.9 - F64(opening) / 16.0, 1.0 + F64(glass) / 64.0)
+  }))
+}
