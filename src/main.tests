@@ -1,5 +1,6 @@
 // These tests run the real main on a simulated network and clock, so a wait takes no time and a
 // race can be repeated.
+import json
 import server/scenarios { checkpoint, send_sigterm, wait, write_bytes }
 
 fn with_server(scenario: fn()) {
@@ -47,6 +48,27 @@ test "focus answers for the design that a handle names" with scenarios {
   })
 }
 
+test "blur counts the rays, and measures at the sensor and at the best focus" with scenarios {
+  with_server(() => {
+    _ = ask("a", create([front, back]))
+    reply = json.parse(ask("a", `{"id":3,"call":"blur","design":1}`))
+    expect reply.at("rays").at("launched").int() == 256
+    expect reply.at("rays").at("arrived").int() == 256
+    expect reply.at("at_sensor").at("distance").float() == 98.0
+    expect reply.at("at_best_focus").at("distance").float().is_near(97.8, 0.05)
+    expect reply.at("at_best_focus").at("blur").float().is_near(0.0024, 0.0001)
+  })
+}
+
+test "blur is null if the rays are blocked" with scenarios {
+  with_server(() => {
+    _ = ask("a", create([front, back.replace("10", "0.01")]))
+    expect ask("a", `{"id":3,"call":"blur","design":1,"rays":10,"angles":[0,1]}`)
+      == `{"type":"blur","id":3,"rays":{"launched":20,"arrived":0,"blocked":20,"reflected":0},`
+        + `"arrived_by_angle":[0,0],"at_sensor":null,"at_best_focus":null}`
+  })
+}
+
 test "a client can't release another's design" with scenarios {
   with_server(() => {
     _ = ask("a", create([front, back]))
@@ -78,6 +100,9 @@ test "a bad call is told what's wrong, and the connection carries on" with scena
       (create([front.replace("1.5", "1e999")]), "index"),
       (create([front.replace("}", `,"conic":-1}`)]), "conic"),
       (`{"id":1,"call":"release","design":1,"force":true}`, "force"),
+      (`{"id":1,"call":"blur","design":1,"rays":10001}`, "must be 3 to 10000"),
+      (`{"id":1,"call":"blur","design":1,"angles":[]}`, "must have 1 to 8 angles"),
+      (`{"id":1,"call":"blur","design":1,"angles":[90]}`, "must be -89 to 89"),
       (`{"id":1,"call":"polish"}`, "call"),
     ]
     for (line, complaint) in cases {

@@ -1,15 +1,27 @@
 // The messages on the wire. Each is one line of JSON, and README.md describes them.
 import format { Flat }
 import json { Json }
+import ./beam { FieldAngles, RaysPerAngle }
 import ./design { Design }
 import ./paraxial { Focus }
+import ./spot { Measurement }
 
-pub type Call = create(Design) | release(OnDesign) | focus(OnDesign)
+const default_rays = 256
+
+pub type Call = create(Design) | release(OnDesign) | focus(OnDesign) | blur(BlurCall)
 pub Call is Json { tag = :member("call") }
 
 pub data OnDesign { design: Int }
+pub data BlurCall { design: Int, rays: RaysPerAngle = default_rays, angles: FieldAngles = [0.0] }
 
-pub type Reply = created(OnDesign) | released(OnDesign) | focus(Focus) | afocal | error(Refusal)
+pub type Reply =
+  | created(OnDesign)
+  | released(OnDesign)
+  | focus(Focus)
+  | afocal
+  | blur(Measurement)
+  | error(Refusal)
+
 pub Reply is Json { tag = :member("type") }
 
 pub data Refusal { code: Code, message: Text }

@@ -1,11 +1,14 @@
 // Handles one connection: it reads each call, runs it and sends the reply.
+import cores
 import net
 import tasks
 import server/config
 import server/listener
+import ./beam { Beam }
 import ./paraxial
 import ./protocol { Call, Code, OnDesign, Refusal, Reply }
 import ./session { Session }
+import ./spot
 
 const max_line_size = 64 << 10
 
@@ -28,7 +31,7 @@ pub fn handle_connection(edit connection: listener.Connection) {
       last_words(:not_a_call, "a call is a JSON object with an integer id")
     )
 
-    reply: Reply = run_call(edit session, protocol.read_call(line)) catch e { :error(e) }
+    reply: Reply = run_call(edit session, protocol.read_call(line)) catch Refusal(e) { :error(e) }
     connection.send(protocol.line(id, reply))
 
     // Handles end with their connection, so an engineer who has made one may think for as long as
@@ -37,7 +40,7 @@ pub fn handle_connection(edit connection: listener.Connection) {
   }
 }
 
-fn run_call(edit session: Session, take call: Call) -> Reply fails Refusal {
+fn run_call(edit session: Session, take call: Call) -> Reply {
   match take call {
     :create(design) => {
       check_memory()
@@ -48,7 +51,17 @@ fn run_call(edit session: Session, take call: Call) -> Reply fails Refusal {
       :released(target)
     }
     :focus(target) => :focus(paraxial.focus(session.design(target.design)) else return :afocal)
+    :blur(asked) => {
+      design = session.design(asked.design)
+      :blur(compute(() => spot.measure(design, Beam.new(design, asked.rays, asked.angles))))
+    }
   }
+}
+
+// Traces rays on a helper thread, so that other clients aren't kept waiting.
+fn compute<R: Copy + Owned>(work: pure fn() -> R) -> R fails listener.EndReason {
+  cores.compute(work)
+    else fail if listener.is_draining() { listener.EndReason.draining } else { :aborted }
 }
 
 fn check_memory() fails Refusal {
