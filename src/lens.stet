@@ -1,6 +1,7 @@
 // A design placed in space, and the exact path of one ray through it.
 import ./design { Design, air }
-import ./vector { Vector, forward }
+import ./tolerance { Errors }
+import ./vector { Vector }
 
 // A spherical cap or a flat disc. Each has an axis of its own, since it may be out of true.
 pub data Face {
@@ -19,20 +20,30 @@ pub data Ray { point: Vector, direction: Vector }
 // A ray that arrives is given as it leaves the last face.
 pub type Fate = arrived(Ray) | blocked | reflected
 
+// Returns the lens that a perfect workshop would make.
 pub fn Lens.new(design: Design) -> Lens {
-  var faces = List<Face>(), z = 0.0, gap = 0.0, index = air
-  for surface in design.surfaces {
+  Lens.with_errors(design, List.filled(design.surfaces.size, Errors {}))
+}
+
+pub fn Lens.with_errors(design: Design, errors: [Errors]) -> Lens {
+  require errors.size == design.surfaces.size
+
+  var faces = List<Face>(), z = 0.0, gap = 0.0, index_before = air
+  for i, surface in design.surfaces {
+    error = errors[i]
     z += gap
+    index = if surface.index == air { air } else { surface.index + error.index }
+    axis = Vector { x: error.tilt_x.to_radians().tan(), y: error.tilt_y.to_radians().tan(), z: 1.0 }
     faces.push(Face {
-      vertex: Vector { x: 0.0, y: 0.0, z },
-      axis: forward,
-      curvature: surface.curvature,
+      vertex: Vector { x: error.decenter_x, y: error.decenter_y, z },
+      axis: axis.normalized(),
+      curvature: surface.curvature + error.curvature,
       opening: surface.opening,
-      index_ratio: index / surface.index,
+      index_ratio: index_before / index,
     })
 
-    gap = surface.gap
-    index = surface.index
+    gap = surface.gap + error.gap
+    index_before = index
   }
 
   Lens { faces, last_vertex: z }

@@ -98,3 +98,49 @@ test "a ray that is bent away from the sensor is blocked" {
   face = Face { ..bowl.faces[0], index_ratio: 1.8 }
   expect face.cross(ray) is :blocked
 }
+
+fn leaving_flawed(design: Design, errors: [Errors], ray: Ray) -> Ray {
+  :arrived(bent) = Lens.with_errors(design, errors).trace(ray) else panic("the ray didn't arrive")
+  bent
+}
+
+fn Vector.is_near(self, other: Vector) -> Bool { @minus(other).dot(@minus(other)) < 1e-22 }
+
+test "errors of curvature, gap and index make the lens of another design, but air stays air" {
+  errors = [Errors { curvature: 0.005, gap: 0.5, index: 0.1 }, Errors { index: 0.1 }]
+  other = samples.from_radii([(40.0, 3.5, 10.0, 1.6), (0.0, 98.0, 10.0, 1.0)])
+  flawed = leaving_flawed(samples.singlet(), errors, ray_at(3.0, 2.0))
+  wanted = leaving(other, ray_at(3.0, 2.0))
+  expect flawed.point.is_near(wanted.point) and flawed.direction.is_near(wanted.direction)
+}
+
+test "decentering every surface moves the whole lens" {
+  shift = Vector { x: 0.3, y: -2.0, z: 0.0 }
+  errors = List.filled(6, Errors { decenter_x: shift.x, decenter_y: shift.y })
+  ray = ray_at(-4.5, 1.0)
+  moved = leaving_flawed(samples.triplet(), errors, Ray { ..ray, point: ray.point.plus(shift) })
+  wanted = leaving(samples.triplet(), ray)
+  expect moved.point.is_near(wanted.point.plus(shift)) and moved.direction.is_near(wanted.direction)
+}
+
+test "tilting a window's back makes a prism" {
+  wedge = F64(3).to_radians()
+  bend = ((1.5 * wedge.sin()).asin() - wedge).sin()
+  ray = ray_at(1.0, 0.0)
+  in_x = leaving_flawed(samples.window(), [Errors {}, Errors { tilt_x: 3.0 }], ray).direction
+  in_y = leaving_flawed(samples.window(), [Errors {}, Errors { tilt_y: 3.0 }], ray).direction
+  expect in_x.x.is_near(-bend, 1e-12) and in_x.y == 0.0
+  expect in_y.y.is_near(-bend, 1e-12) and in_y.x == 0.0
+}
+
+test "a sphere that is tilted about its center bends rays as before" {
+  design = samples.from_radii([(20.0, 5.0, 10.0, 1.5), (-30.0, 5.0, 10.0, 1.0)])
+  tilt = F64(2).to_radians()
+  errors = [
+    Errors { gap: -30.0 * (1.0 - tilt.cos()) },
+    Errors { tilt_y: 2.0, decenter_y: 30.0 * tilt.sin() },
+  ]
+  rolled = leaving_flawed(design, errors, ray_at(2.0, 3.0))
+  wanted = leaving(design, ray_at(2.0, 3.0))
+  expect rolled.point.is_near(wanted.point) and rolled.direction.is_near(wanted.direction)
+}

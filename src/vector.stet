@@ -2,8 +2,6 @@
 
 pub data Vector { x: F64, y: F64, z: F64 }
 
-pub const forward = Vector { x: 0.0, y: 0.0, z: 1.0 }
-
 pub fn Vector.plus(self, other: Vector) -> Vector {
   Vector { x: @x + other.x, y: @y + other.y, z: @z + other.z }
 }
