@@ -1,0 +1,95 @@
+// Imagines one lens from the workshop, refocuses it and decides whether it passes.
+import ./beam { Beam, Light, RayCounts }
+import ./design { Design }
+import ./lens { Lens }
+import ./spot { Image }
+import ./tolerance { Errors, Tolerances }
+
+pub type BlurLimit = F64 where it > 0.0, "must be more than 0"
+pub type Percent = Int where 0 <= it <= 100, "must be 0 to 100"
+
+pub data Goal {
+  max_blur: BlurLimit,
+
+  // At each angle, this share of the design's own arrivals has to arrive. Otherwise a lens could
+  // pass by losing the rays that blur it.
+  min_light_percent: Percent,
+}
+
+// Everything that a trial depends on. It has its own copy of the design.
+pub type Plan {
+  pub readonly design: Design,
+  pub readonly beam: Beam,
+  pub readonly tolerances: List<Tolerances>,
+  pub readonly seed: Int,
+  pub readonly goal: Goal,
+  pub readonly nominal_arrivals: List<Int>,  // for each angle, with no errors
+  pub readonly nominal_blur: F64,
+}
+  claim @tolerances.size == @design.surfaces.size
+
+// Returns none if the design has no focus even when it's made perfectly.
+pub fn Plan.of(
+  take design: Design,
+  take beam: Beam,
+  take tolerances: List<Tolerances>,
+  seed: Int,
+  goal: Goal,
+) -> Plan? {
+  require tolerances.size == design.surfaces.size
+
+  nominal = spot.measure(design, beam)
+  nominal_blur = try nominal.at_best_focus?.blur
+  nominal_arrivals = nominal.arrived_by_angle
+  Plan { design, beam, tolerances, seed, goal, nominal_arrivals, nominal_blur }
+}
+
+pub type Finding = dark | unfocused | blur(F64)
+
+// Finds the blur of a lens at its own best focus.
+pub fn Plan.inspect(self, lens: Lens, light: Light) -> Finding {
+  for i, bundle in light.bundles {
+    if 100 * bundle.rays.arrived < @goal.min_light_percent * @nominal_arrivals[i] { return :dark }
+  }
+
+  image = Image.of(lens, light) else return :dark
+  :blur(image.best_spot()?.blur else return :unfocused)
+}
+
+pub type Verdict = passed | too_blurred | too_dark
+pub data Trial { verdict: Verdict, rays: RayCounts }
+
+// Returns the lens that the workshop makes in the trial with this number.
+pub fn Plan.imagine(self, number: Int) -> Lens {
+  Lens.with_errors(@design, tolerance.draw(@tolerances, @seed, number))
+}
+
+pub fn Plan.run_trial(self, number: Int) -> Trial {
+  claim result.rays.adds_up() and result.rays.launched == @beam.points.size * @beam.directions.size
+  claim (result.verdict is :passed) == @is_fit_to_sell(@imagine(number))
+
+  lens = @imagine(number)
+  light = @beam.shine_through(lens)
+  verdict: Verdict = match @inspect(lens, light) {
+    :dark => :too_dark
+    :unfocused => :too_blurred
+    :blur(blur) => if blur <= @goal.max_blur { :passed } else { :too_blurred }
+  }
+
+  Trial { verdict, rays: light.rays }
+}
+
+// What a customer needs: enough light at every angle, and a sharp picture on a sensor that is
+// behind the lens.
+spec fn Plan.is_fit_to_sell(self, lens: Lens) -> Bool {
+  light = @beam.shine_through(lens)
+  is_bright = every i, bundle in light.bundles {
+    100 * bundle.rays.arrived >= @goal.min_light_percent * (@nominal_arrivals.get(i) else 0)
+  }
+
+  is_bright
+    and Image.of(lens, light) is some(image)
+    and image.best_spot() is some(best)
+    and best.distance > 0.0
+    and best.blur <= @goal.max_blur
+}

@@ -1,0 +1,62 @@
+import ./samples
+
+fn try_plan(design: Design, each_surface: Tolerances, goal: Goal) -> Plan? {
+  tolerances = List.filled(design.surfaces.size, each_surface)
+  Plan.of(design, Beam.new(design, 40, [0.0]), tolerances, 1, goal)
+}
+
+fn verdicts(design: Design, each_surface: Tolerances, goal: Goal) -> List<Verdict> {
+  plan = try_plan(design, each_surface, goal) else panic("there is no focus")
+  List.filled_by(100, number => plan.run_trial(number).verdict)
+}
+
+fn within(max_blur: BlurLimit) -> Goal { Goal { max_blur, min_light_percent: 90 } }
+
+test "a design with no focus has no plan" {
+  expect try_plan(each(samples.window(), samples.diverging()), Tolerances {}, within(1e9)) is none
+}
+
+test "with no errors, a lens passes if the design's own blur is within the limit" {
+  design = samples.singlet()
+  blur = try_plan(design, Tolerances {}, within(1.0))?.nominal_blur else panic("there is no focus")
+  expect verdicts(design, Tolerances {}, within(blur)).all(verdict => verdict is :passed)
+  expect verdicts(design, Tolerances {}, within(blur * 0.999))
+    .all(verdict => verdict is :too_blurred)
+}
+
+test "a lens whose focus has only moved is refocused, and passes" {
+  // This moves the focus by up to 5 mm, which would blur a fixed sensor by 0.17 mm.
+  found = verdicts(samples.singlet(), Tolerances { curvature: 0.0005 }, within(0.004))
+  expect found.all(verdict => verdict is :passed)
+}
+
+test "the share that pass is the share of errors that are small enough" {
+  // A single surface blurs more as it curves more. This limit is the blur with half the tolerance
+  // added, so three quarters of the errors are within it.
+  halfway = samples.from_radii([(1.0 / 0.022, 1.0, 10.0, 1.5)])
+  limit =
+    try_plan(halfway, Tolerances {}, within(1.0))?.nominal_blur else panic("there is no focus")
+  tolerances = Tolerances { curvature: 0.004 }
+  found = verdicts(samples.from_radii([(50.0, 1.0, 10.0, 1.5)]), tolerances, within(limit))
+  for number, verdict in found {
+    expect (verdict is :passed) == (tolerance.draw([tolerances], 1, number)[0].curvature < 0.002)
+  }
+}
+
+test "a lens that loses its light doesn't pass, however sharp it is" {
+  sloppy = Tolerances { decenter: 6.0 }
+  expect verdicts(samples.singlet(), sloppy, within(1.0)).count(verdict => verdict is :too_dark)
+    > 90
+
+  any_light = Goal { max_blur: 1.0, min_light_percent: 0 }
+  expect verdicts(samples.singlet(), sloppy, any_light).count(verdict => verdict is :passed) > 50
+}
+
+test "a lens that comes out diverging doesn't pass, whatever blur is allowed" {
+  weak = samples.from_radii([(1000.0, 1.0, 10.0, 1.5)])
+  tolerances = Tolerances { curvature: 0.01 }
+  for number, verdict in verdicts(weak, tolerances, within(1e9)) {
+    is_converging = tolerance.draw([tolerances], 1, number)[0].curvature > -0.001
+    expect verdict == if is_converging { :passed } else { :too_blurred }
+  }
+}
