@@ -1,5 +1,8 @@
 // Designs that several modules' tests use.
+import ./beam { Beam }
 import ./design { Design, Surface }
+import ./tolerance { Tolerances }
+import ./trial { Goal, Plan }
 
 // Makes a design from rows of radius, gap, opening and index. A radius of 0 stands for flat.
 pub fn from_radii(rows: [(F64, F64, F64, F64)]) -> Design {
@@ -37,4 +40,12 @@ pub fn wild(rows: [(i8, u8, u8, u8)]) -> Design {
     radius = if bend == 0 { 0.0 } else { 1280.0 / F64(bend) }
     (radius, F64(gap) / 10.0, 19.9 - F64(opening) / 16.0, 1.0 + F64(glass) / 64.0)
   }))
+}
+
+// A small plan whose trials reach every verdict.
+pub fn plan(seed: Int, design: Design = singlet()) -> Plan {
+  tolerances = List.filled(design.surfaces.size, Tolerances { curvature: 0.004, decenter: 0.4 })
+  goal = Goal { max_blur: 0.003, min_light_percent: 90 }
+  Plan.of(design, Beam.new(design, 12, [0.0]), tolerances, seed, goal)
+    else panic("there is no focus")
 }

@@ -1,0 +1,93 @@
+// A long run of trials, done a batch at a time.
+import ./beam { RayCounts }
+import ./trial { Plan }
+
+pub type TrialCount = Int where 1 <= it <= 10_000_000, "must be 1 to 10000000"
+
+pub type Study {
+  pub readonly plan: Frozen<Plan>,
+  pub readonly trials: TrialCount,
+  pub readonly report_every: TrialCount,
+  pub readonly tried: Size = 0,
+  pub readonly passed: Size = 0,
+  pub readonly too_blurred: Size = 0,
+  pub readonly too_dark: Size = 0,
+  pub readonly rays: RayCounts = RayCounts {},
+}
+  claim @tried <= @trials and @tried == @passed + @too_blurred + @too_dark
+
+  // The pass count depends on nothing but the plan and how many trials have been run.
+  claim @passed == passes_among(@plan.value, @tried)
+
+  claim @rays.adds_up() and @rays.launched == @tried * rays_per_trial(@plan.value)
+
+pub spec fn passes_among(plan: Plan, tried: Int) -> Int {
+  range_list(0, tried).count(number => plan.run_trial(number).verdict is :passed)
+}
+
+pub spec fn rays_per_trial(plan: Plan) -> Int { plan.beam.points.size * plan.beam.directions.size }
+
+pub fn Study.new(take plan: Plan, trials: TrialCount, report_every: TrialCount) -> Study {
+  claim identical(result.plan.value, plan) and result.trials == trials and result.tried == 0
+
+  Study { plan: Frozen.of(plan), trials, report_every }
+}
+
+pub fn Study.is_finished(self) -> Bool { @tried == @trials }
+
+// Reports come after set numbers of trials, and not at set times, so that they too repeat exactly.
+pub fn Study.is_report_due(self) -> Bool { @tried > 0 and @tried % @report_every == 0 }
+
+// Returns the study as it is after one more batch. The batch ends where a report is due, or once it
+// has done `work`, which counts each ray once for each surface.
+pub fn Study.advanced(take self, work: Int) -> Study {
+  require not @is_finished()
+  claim identical(result.plan, old @plan) and result.trials == old @trials
+  claim result.tried > old @tried
+
+  work_per_trial = @plan.beam.size() * @plan.design.surfaces.size
+  var work_done = 0
+  loop {
+    @run_next_trial()
+    work_done += work_per_trial
+    if @is_finished() or @is_report_due() or work_done >= work { return self }
+  }
+}
+
+fn Study.run_next_trial(edit self) {
+  require @tried < @trials
+
+  trial = @plan.run_trial(@tried)
+  match trial.verdict {
+    :passed => @passed += 1
+    :too_blurred => @too_blurred += 1
+    :too_dark => @too_dark += 1
+  }
+
+  @rays = @rays.plus(trial.rays)
+  @tried += 1
+}
+
+pub data Report {
+  tried: Int,
+  passed: Int,
+  too_blurred: Int,
+  too_dark: Int,
+  share_passed: F64?,  // none before the first trial
+  rays: RayCounts,
+}
+
+pub fn Study.report(self) -> Report {
+  claim result.tried == @tried and result.passed == passes_among(@plan.value, result.tried)
+  claim result.tried == result.passed + result.too_blurred + result.too_dark
+  claim result.rays.adds_up() and result.rays.launched == result.tried * rays_per_trial(@plan.value)
+
+  Report {
+    tried: @tried,
+    passed: @passed,
+    too_blurred: @too_blurred,
+    too_dark: @too_dark,
+    share_passed: if @tried > 0 { F64(@passed) / F64(@tried) } else { none },
+    rays: @rays,
+  }
+}
