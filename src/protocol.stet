@@ -5,6 +5,7 @@ import ./beam { FieldAngles, RaysPerAngle }
 import ./design { Design }
 import ./paraxial { Focus }
 import ./spot { Measurement }
+import ./study { Report }
 
 const default_rays = 256
 
@@ -20,6 +21,8 @@ pub type Reply =
   | focus(Focus)
   | afocal
   | blur(Measurement)
+  | progress(Report)
+  | finished(Report)
   | error(Refusal)
 
 pub Reply is Json { tag = :member("type") }
@@ -29,7 +32,9 @@ pub data Refusal { code: Code, message: Text }
 pub type Code =
   | bad_call
   | no_such_design
+  | no_such_study
   | too_many_designs
+  | too_many_studies
   | server_full
   | not_a_call
   | line_too_long

@@ -1,15 +1,25 @@
 // What one connection holds, and the rules for changing it. Nothing here waits.
 import ./design { Design }
-import ./protocol { Refusal }
+import ./protocol { Refusal, Reply }
+import ./study { Study }
 
 pub const max_designs = 256
+pub const max_studies = 16
+
+// A study, and the id of the call that its replies answer.
+pub data Job { call_id: Int, study: Study }
 
 pub type Session {
   pub readonly designs: Map<Int, Design> = Map(),
   pub readonly last_handle: Size = 0,
+  pub readonly jobs: Map<Int, Job> = Map(),  // the studies that are running, by their numbers
+  pub readonly last_study: Size = 0,
+  last_turn: Int = 0,
 }
   claim @designs.size <= max_designs
   claim every handle, _ in @designs { handle <= @last_handle }
+  claim @jobs.size <= max_studies
+  claim every number, job in @jobs { number <= @last_study and not job.study.is_finished() }
 
 pub fn Session.new() -> Session { Session {} }
 
@@ -44,9 +54,80 @@ pub fn Session.release(edit self, handle: Int) fails Refusal {
     other == handle or identical(@designs.get(other), (old @designs).get(other))
   }
 
+  // No study is disturbed.
+  claim identical(@jobs, old @jobs)
+
   if @designs.swap_remove(handle) is none { fail no_such_design(handle) }
 }
 
 fn no_such_design(handle: Int) -> Refusal {
   Refusal { code: :no_such_design, message: "this connection holds no design {handle}" }
+}
+
+// Returns the study's number, which is higher than any that came before it.
+pub fn Session.start(edit self, take job: Job) -> Int fails Refusal {
+  require not job.study.is_finished()
+  claim fails == ((old @jobs).size == max_studies)
+  claim if fails { identical(self, old self) }
+  claim if succeeds {
+    result > old @last_study and identical(@jobs.get(result), job)
+  }
+
+  claim every other, running in old @jobs { identical(@jobs.get(other), running) }
+
+  if @jobs.size >= max_studies {
+    fail Refusal { code: :too_many_studies, message: "a connection can run {max_studies} studies" }
+  }
+
+  @last_study += 1
+  @jobs[@last_study] = job
+  @last_study
+}
+
+pub fn Session.cancel(edit self, number: Int) -> Job fails Refusal {
+  claim succeeds == (old @jobs).has(number) and not @jobs.has(number)
+  claim every other: Int {
+    other == number or identical(@jobs.get(other), (old @jobs).get(other))
+  }
+
+  @jobs.swap_remove(number)
+    else fail Refusal { code: :no_such_study, message: "study {number} isn't running" }
+}
+
+// Returns the study whose turn it is, and its number. They take turns in the order they started.
+pub fn Session.next_turn(edit self) -> (Int, Job)? {
+  claim identical(@jobs, old @jobs) and (result is none) == @jobs.is_empty()
+  claim if result is some((number, job)) { identical(@jobs.get(number), job) }
+
+  numbers = @jobs.keys()
+  @last_turn = try numbers.min_by(number => (number <= @last_turn, number))
+  (@last_turn, @jobs[@last_turn])
+}
+
+// Takes a study back after a batch, and returns what its caller should be told. The study may have
+// been canceled while the batch ran, and then the batch is dropped.
+pub fn Session.end_turn(edit self, number: Int, take study: Study) -> Reply? {
+  claim if not (old @jobs).has(number) { result is none and identical(@jobs, old @jobs) }
+  claim every other: Int {
+    other == number or identical(@jobs.get(other), (old @jobs).get(other))
+  }
+
+  claim if @jobs.get(number) is some(job) { identical(job.study, study) }
+
+  // A study never ends without its last report, and a report is never another study's.
+  claim (result is some(:finished(_))) == ((old @jobs).has(number) and not @jobs.has(number))
+  claim if result is some(:finished(report)) { report.tried == study.trials }
+  claim if result is some(:progress(report) | :finished(report)) {
+    identical(report, study.report())
+  }
+
+  if not @jobs.has(number) { return none }
+  if study.is_finished() {
+    @jobs.swap_remove(number)
+    return :finished(study.report())
+  }
+
+  reply: Reply? = if study.is_report_due() { :progress(study.report()) } else { none }
+  @jobs[number].study = study
+  reply
 }
