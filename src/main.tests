@@ -1,6 +1,7 @@
 // These tests run the real main on a simulated network and clock, so a wait takes no time and a
 // race can be repeated.
 import json
+import tasks
 import server/scenarios { checkpoint, send_sigterm, wait, write_bytes }
 
 fn with_server(scenario: fn()) {
@@ -148,5 +149,103 @@ test "a shutdown doesn't wait for an idle client" with scenarios {
     expect since.exit_codes() == [0]
     elapsed_ms = checkpoint().at - since.at
     expect elapsed_ms < 1000
+  })
+}
+
+// A study of design 1, in which some lenses pass and some don't.
+fn study(id: Int, trials: Int, extra: Str = "") -> Text {
+  `{"id":`
+    + "{id}"
+    + `,"call":"study","design":1,"seed":7,"trials":`
+    + "{trials}{extra}"
+    + `,"rays":12,"max_blur":0.003,"tolerances":[{"curvature":0.004,"decenter":0.4}]}`
+}
+
+fn kind(line: Str) -> Text { json.parse(line).at("type").text() }
+
+fn number(line: Str, name: Str) -> Int { json.parse(line).at(name).int() }
+
+fn replies_to(id: Int, lines: [Text]) -> List<Text> {
+  lines.filter(line => number(line, "id") == id)
+}
+
+test "a study streams the share that pass" with scenarios {
+  with_server(() => {
+    _ = ask("a", create([front, back]))
+    lines = send("a", [study(5, 25, `,"report_every":10`)])
+    expect lines.map(kind) == ["started", "progress", "progress", "finished"]
+    expect lines[1..].map(line => number(line, "tried")) == [10, 20, 25]
+
+    last = json.parse(lines[3])
+    passed = last.at("passed").int()
+    expect 0 < passed < 25 and last.at("share_passed").float() == F64(passed) / 25.0
+    expect last.at("id").int() == 5 and last.at("rays").at("launched").int() == 25 * 12
+
+    // Unless it's told otherwise, a study reports after each tenth.
+    expect send("a", [study(6, 20)]).count(line => kind(line) == "progress") == 9
+  })
+}
+
+test "releasing a design and creating another doesn't disturb its study" with scenarios {
+  with_server(() => {
+    _ = ask("alone", create([front, back]))
+    alone = send("alone", [study(5, 20)])
+
+    lines = send("a", [create([front, back]), study(5, 20), release_first, create([back])])
+    released = lines.find_where(line => kind(line) == "released") else panic("it wasn't released")
+    expect released < lines.size - 5  // The study was still running.
+    expect replies_to(5, lines) == alone
+    expect ask("a", study(6, 20)).contains(`"code":"no_such_design"`)
+  })
+}
+
+// `simulate` runs this many times, with the server's tasks in different orders.
+test "clients that study at once get what one gets alone" with scenarios {
+  with_server(() => {
+    ours = study(5, 4, `,"report_every":2`)
+    alone = replies_to(5, send("alone", [create([front, back]), ours]))
+    expect alone.map(kind).last() == "finished"
+
+    blur = `{"id":3,"call":"blur","design":1,"rays":3}`
+    calls = [create([front, back]), ours, blur, study(6, 2), release_first]
+    seen = simulate(only: [], () => tasks.map_index(3, i => {
+      replies_to(5, send("client-{i}", calls.map(call => call[..])))
+    }))
+
+    expect seen == [alone, alone, alone]
+  })
+}
+
+test "a cancel ends its study's replies, and leaves the other study running" with scenarios {
+  with_server(() => {
+    cancel = `{"id":7,"call":"cancel","study":1}`
+    endless = study(5, 10_000_000, `,"report_every":1`)
+    lines = send("a", [create([front, back]), endless, study(6, 20), cancel])
+    expect replies_to(5, lines).map(kind).last() == "stopped"
+    expect replies_to(6, lines).map(kind).last() == "finished"
+    expect replies_to(7, lines) == [`{"type":"canceled","id":7,"study":1}`]
+    expect ask("a", cancel).contains(`"code":"no_such_study"`)
+  })
+}
+
+test "a client that doesn't read holds up neither other clients nor a shutdown" with scenarios {
+  with_server(() => {
+    _ = ask("a", create([front, back]))
+    _ = write_bytes("a", study(5, 10_000_000, `,"report_every":1`) + "\n", 0s)
+    expect send("b", [create([front, back]), study(5, 3)]).map(kind).last() == "finished"
+
+    since = checkpoint()
+    send_sigterm()
+    expect since.exit_codes() == [0]
+  })
+}
+
+test "a study is refused if it couldn't mean anything" with scenarios {
+  with_server(() => {
+    _ = ask("a", create([front.replace("0.02", "-0.02"), back]))
+    expect ask("a", study(5, 10)).contains(`"code":"no_focus"`)
+    expect ask("a", study(5, 0)).contains("must be 1 to 10000000")
+    expect ask("a", study(5, 10).replace("0.4", "-0.4")).contains("must be 0 to 100")
+    expect ask("a", study(5, 10).replace("}]", "},\{},\{}]")).contains("each of the 2 surfaces")
   })
 }

@@ -5,15 +5,37 @@ import ./beam { FieldAngles, RaysPerAngle }
 import ./design { Design }
 import ./paraxial { Focus }
 import ./spot { Measurement }
-import ./study { Report }
+import ./study { Report, TrialCount }
+import ./tolerance { Tolerances }
+import ./trial { BlurLimit, Percent }
 
 const default_rays = 256
 
-pub type Call = create(Design) | release(OnDesign) | focus(OnDesign) | blur(BlurCall)
+pub type Call =
+  | create(Design)
+  | release(OnDesign)
+  | focus(OnDesign)
+  | blur(BlurCall)
+  | study(StudyCall)
+  | cancel(OnStudy)
+
 pub Call is Json { tag = :member("call") }
 
 pub data OnDesign { design: Int }
+pub data OnStudy { study: Int }
 pub data BlurCall { design: Int, rays: RaysPerAngle = default_rays, angles: FieldAngles = [0.0] }
+
+pub data StudyCall {
+  design: Int,
+  seed: Int,
+  trials: TrialCount,
+  tolerances: List<Tolerances>,  // one for each surface, or one for them all
+  max_blur: BlurLimit,
+  min_light_percent: Percent = 90,
+  report_every: TrialCount?,
+  rays: RaysPerAngle = default_rays,
+  angles: FieldAngles = [0.0],
+}
 
 pub type Reply =
   | created(OnDesign)
@@ -21,18 +43,23 @@ pub type Reply =
   | focus(Focus)
   | afocal
   | blur(Measurement)
+  | started(Started)
   | progress(Report)
   | finished(Report)
+  | stopped(Report)
+  | canceled(OnStudy)
   | error(Refusal)
 
 pub Reply is Json { tag = :member("type") }
 
+pub data Started { study: Int, nominal_blur: F64 }
 pub data Refusal { code: Code, message: Text }
 
 pub type Code =
   | bad_call
   | no_such_design
   | no_such_study
+  | no_focus
   | too_many_designs
   | too_many_studies
   | server_full
@@ -46,6 +73,10 @@ pub data Request is Json { id: Int, call: Flat<Call> }
 
 // A response has no id if it's about the whole connection.
 pub data Response is Json { id: Int?, reply: Flat<Reply> }
+
+pub fn Response.new(id: Int?, take reply: Reply) -> Response { Response { id, reply: Flat(reply) } }
+
+pub fn Response.line(self) -> Text { "{json.encode(self)}\n" }
 
 data Envelope is Json { id: Int }
 
@@ -62,8 +93,4 @@ pub fn read_call(line: [u8]) -> Call fails Refusal {
   }
 
   request.call.value
-}
-
-pub fn line(id: Int?, reply: Reply) -> Text {
-  "{json.encode(Response { id, reply: Flat(reply) })}\n"
 }

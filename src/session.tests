@@ -72,3 +72,11 @@ test "a study's replies are the same whatever else happens" (steps: List<Step>) 
   expect alone is [:progress(_), :progress(_), :finished(Report { tried: 6, .. })]
   expect replies_amid(steps) == alone
 }
+
+test "a connection runs 16 studies, and a cancel makes room" {
+  var session = Session.new()
+  for seed in 0..16 { _ = session.start(job(seed)) }
+  expect session.start(job(0)) fails Refusal { code: :too_many_studies, .. }
+  _ = session.cancel(3)
+  expect session.start(job(0)) == 17
+}

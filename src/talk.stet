@@ -1,16 +1,17 @@
-// Handles one connection: it reads each call, runs it and sends the reply.
-import cores
+// Handles one connection: it answers each call, and meanwhile runs the connection's studies.
+//
+// Only this task touches the session or the socket. A helper thread works on a copy of one study at
+// a time, so a client that stops reading just pauses its own studies.
 import net
 import tasks
-import server/config
 import server/listener
-import ./beam { Beam }
-import ./paraxial
-import ./protocol { Call, Code, OnDesign, Refusal, Reply }
+import ./calls
+import ./protocol { Code, Refusal, Response }
 import ./session { Session }
-import ./spot
+import ./study { Study }
 
 const max_line_size = 64 << 10
+const work_per_batch = 200_000  // This many rays through one surface take a few milliseconds.
 
 pub const options: listener.Options = listener.Options {
   shutdown_timeout: 4s,
@@ -20,54 +21,80 @@ pub const options: listener.Options = listener.Options {
   memory_per_connection: 8 << 20,
 }
 
-pub fn handle_connection(edit connection: listener.Connection) {
-  var session = Session.new()
-  loop {
-    connection.mark_idle()  // A shutdown doesn't wait for a connection that is between calls.
-    line = connection.read_line(max_line_size)
+data NotACall {}
 
-    // Such a line closes the connection, since the client may be speaking some other protocol.
-    id = protocol.read_id(line) else return connection.send(
-      last_words(:not_a_call, "a call is a JSON object with an integer id")
+pub fn handle_connection(edit connection: listener.Connection) {
+  serve(edit connection) catch NotACall(_) {
+    // This closes the connection, since the client may be speaking some other protocol.
+    connection.send(last_words(:not_a_call, "a call is a JSON object with an integer id"))
+  }
+}
+
+fn serve(edit connection: listener.Connection) {
+  var session = Session.new()
+  batch_ended = tasks.Notify.new()
+  loop {
+    (number, job) = session.next_turn() else {
+      connection.mark_idle()  // A shutdown doesn't wait for a connection that is between calls.
+      line = connection.read_line(max_line_size)
+      answer(edit connection, edit session, line)
+      continue
+    }
+
+    study = answer_during_batch(edit connection, edit session, job.study, batch_ended)
+    if session.end_turn(number, study) is some(reply) {
+      connection.send(Response(job.call_id, reply).line())
+    }
+  }
+}
+
+shared port Batch = BatchState { end, has_ended }
+
+type BatchState { ended: tasks.Notify, is_over: Bool = false }
+
+fn BatchState.end(edit self) {
+  @is_over = true
+  @ended.wake_all()
+}
+
+fn BatchState.has_ended(self) -> Bool { @is_over }
+
+// Answers calls until the study's next batch is done, and returns the study as it is then.
+fn answer_during_batch(
+  edit connection: listener.Connection,
+  edit session: Session,
+  study: Study,
+  ended: tasks.Notify,
+) -> Study {
+  with Batch = BatchState { ended } {
+    (_, advanced) = tasks.all(
+      () => while not Batch.has_ended() {
+        connection.mark_idle()
+        line = connection.read_line_or(max_line_size, ended, () => Batch.has_ended()) else break
+        answer(edit connection, edit session, line)
+      },
+      () => {
+        result = calls.compute(() => study.advanced(work_per_batch))
+        Batch.end()
+        result
+      },
     )
 
-    reply: Reply = run_call(edit session, protocol.read_call(line)) catch Refusal(e) { :error(e) }
-    connection.send(protocol.line(id, reply))
-
-    // Handles end with their connection, so an engineer who has made one may think for as long as
-    // they like. TCP keepalive drops a client that has vanished.
-    if session.last_handle > 0 { connection.idle_timeout = forever }
+    advanced
   }
 }
 
-fn run_call(edit session: Session, take call: Call) -> Reply {
-  match take call {
-    :create(design) => {
-      check_memory()
-      :created(OnDesign { design: session.create(design) })
-    }
-    :release(target) => {
-      session.release(target.design)
-      :released(target)
-    }
-    :focus(target) => :focus(paraxial.focus(session.design(target.design)) else return :afocal)
-    :blur(asked) => {
-      design = session.design(asked.design)
-      :blur(compute(() => spot.measure(design, Beam.new(design, asked.rays, asked.angles))))
-    }
+fn answer(edit connection: listener.Connection, edit session: Session, line: [u8]) {
+  id = protocol.read_id(line) else fail NotACall {}
+  responses = calls.run(edit session, id, protocol.read_call(line)) catch Refusal(refusal) {
+    [Response(id, :error(refusal))]
   }
-}
 
-// Traces rays on a helper thread, so that other clients aren't kept waiting.
-fn compute<R: Copy + Owned>(work: pure fn() -> R) -> R fails listener.EndReason {
-  cores.compute(work)
-    else fail if listener.is_draining() { listener.EndReason.draining } else { :aborted }
-}
+  for response in responses { connection.send(response.line()) }
 
-fn check_memory() fails Refusal {
-  if not config.has_memory_for_growth() {
-    fail Refusal { code: :server_full, message: "the server is short of memory" }
-  }
+  // Handles end with their connection, so an engineer who has made one may think for as long as
+  // they like. TCP keepalive drops a client that has vanished.
+  if session.last_handle > 0 { connection.idle_timeout = forever }
 }
 
 // The listener calls this whenever a connection ends, unless handle_connection returned normally.
@@ -84,5 +111,5 @@ pub fn send_goodbye(socket: net.Conn, reason: listener.EndReason) {
 }
 
 fn last_words(code: Code, message: Str) -> Text {
-  protocol.line(none, :error(Refusal { code, message }))
+  Response(none, :error(Refusal { code, message })).line()
 }
