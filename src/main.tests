@@ -169,14 +169,16 @@ fn replies_to(id: Int, lines: [Text]) -> List<Text> {
   lines.filter(line => number(line, "id") == id)
 }
 
-test "a study streams the share that pass" with scenarios {
+test "a study ranks the surfaces, and streams the share that pass" with scenarios {
   with_server(() => {
     _ = ask("a", create([front, back]))
     lines = send("a", [study(5, 25, `,"report_every":10`)])
-    expect lines.map(kind) == ["started", "progress", "progress", "finished"]
-    expect lines[1..].map(line => number(line, "tried")) == [10, 20, 25]
+    expect lines.map(kind) == ["started", "ranking", "progress", "progress", "finished"]
+    expect json.parse(lines[1]).at("surfaces").items().map(entry => entry.at("surface").int())
+      == [0, 1]
+    expect lines[2..].map(line => number(line, "tried")) == [10, 20, 25]
 
-    last = json.parse(lines[3])
+    last = json.parse(lines[4])
     passed = last.at("passed").int()
     expect 0 < passed < 25 and last.at("share_passed").float() == F64(passed) / 25.0
     expect last.at("id").int() == 5 and last.at("rays").at("launched").int() == 25 * 12

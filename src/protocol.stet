@@ -6,6 +6,7 @@ import ./design { Design }
 import ./paraxial { Focus }
 import ./spot { Measurement }
 import ./study { Report, TrialCount }
+import ./survey { Sensitivity }
 import ./tolerance { Tolerances }
 import ./trial { BlurLimit, Percent }
 
@@ -44,6 +45,7 @@ pub type Reply =
   | afocal
   | blur(Measurement)
   | started(Started)
+  | ranking(Ranking)
   | progress(Report)
   | finished(Report)
   | stopped(Report)
@@ -53,6 +55,7 @@ pub type Reply =
 pub Reply is Json { tag = :member("type") }
 
 pub data Started { study: Int, nominal_blur: F64 }
+pub data Ranking { surfaces: List<Sensitivity> }
 pub data Refusal { code: Code, message: Text }
 
 pub type Code =

@@ -1,6 +1,6 @@
 // What one connection holds, and the rules for changing it. Nothing here waits.
 import ./design { Design }
-import ./protocol { Refusal, Reply }
+import ./protocol { Ranking, Refusal, Reply }
 import ./study { Study }
 
 pub const max_designs = 256
@@ -127,7 +127,10 @@ pub fn Session.end_turn(edit self, number: Int, take study: Study) -> Reply? {
     return :finished(study.report())
   }
 
-  reply: Reply? = if study.is_report_due() { :progress(study.report()) } else { none }
   @jobs[number].study = study
-  reply
+  if study.is_ranking_due() {
+    return :ranking(Ranking { surfaces: study.survey.ranking(study.plan.value) })
+  }
+
+  if study.is_report_due() { :progress(study.report()) } else { none }
 }

@@ -69,7 +69,7 @@ fn replies_amid(steps: [Step]) -> List<Reply> {
 
 test "a study's replies are the same whatever else happens" (steps: List<Step>) {
   alone = replies_amid([])
-  expect alone is [:progress(_), :progress(_), :finished(Report { tried: 6, .. })]
+  expect alone is [:ranking(_), :progress(_), :progress(_), :finished(Report { tried: 6, .. })]
   expect replies_amid(steps) == alone
 }
 

@@ -1,5 +1,6 @@
-// A long run of trials, done a batch at a time.
+// A survey of the surfaces and then a long run of trials, done a batch at a time.
 import ./beam { RayCounts }
+import ./survey { Survey }
 import ./trial { Plan }
 
 pub type TrialCount = Int where 1 <= it <= 10_000_000, "must be 1 to 10000000"
@@ -8,6 +9,7 @@ pub type Study {
   pub readonly plan: Frozen<Plan>,
   pub readonly trials: TrialCount,
   pub readonly report_every: TrialCount,
+  pub readonly survey: Survey,
   pub readonly tried: Size = 0,
   pub readonly passed: Size = 0,
   pub readonly too_blurred: Size = 0,
@@ -30,27 +32,35 @@ pub spec fn rays_per_trial(plan: Plan) -> Int { plan.beam.points.size * plan.bea
 pub fn Study.new(take plan: Plan, trials: TrialCount, report_every: TrialCount) -> Study {
   claim identical(result.plan.value, plan) and result.trials == trials and result.tried == 0
 
-  Study { plan: Frozen.of(plan), trials, report_every }
+  Study { plan: Frozen.of(plan), trials, report_every, survey: Survey.new() }
 }
 
 pub fn Study.is_finished(self) -> Bool { @tried == @trials }
 
+pub fn Study.is_ranking_due(self) -> Bool { @tried == 0 and @survey.is_complete(@plan.value) }
+
 // Reports come after set numbers of trials, and not at set times, so that they too repeat exactly.
 pub fn Study.is_report_due(self) -> Bool { @tried > 0 and @tried % @report_every == 0 }
 
-// Returns the study as it is after one more batch. The batch ends where a report is due, or once it
-// has done `work`, which counts each ray once for each surface.
+// Returns the study as it is after one more batch. The batch ends where there is something to tell
+// the caller, or once it has done `work`, which counts each ray once for each surface.
 pub fn Study.advanced(take self, work: Int) -> Study {
   require not @is_finished()
   claim identical(result.plan, old @plan) and result.trials == old @trials
-  claim result.tried > old @tried
+  claim if (old @survey).is_complete(old @plan.value) { result.tried > old @tried }
 
-  work_per_trial = @plan.beam.size() * @plan.design.surfaces.size
-  var work_done = 0
+  var lenses = 0
   loop {
-    @run_next_trial()
-    work_done += work_per_trial
-    if @is_finished() or @is_report_due() or work_done >= work { return self }
+    if @survey.is_complete(@plan.value) {
+      @run_next_trial()
+      lenses += 1
+    } else {
+      @survey.step(@plan.value)
+      lenses += survey.lenses_per_step
+    }
+
+    has_news = @is_ranking_due() or @is_report_due() or @is_finished()
+    if has_news or lenses * @plan.beam.size() * @plan.design.surfaces.size >= work { return self }
   }
 }
 

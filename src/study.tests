@@ -36,5 +36,9 @@ test "the sizes of the batches make no difference" (seed: Int, batches: [u8; 4])
 
 test "a batch stops once it has done its work" {
   // A trial sends 12 rays through 2 surfaces.
-  expect Study.new(samples.plan(1), 25, 25).advanced(3 * 24).tried == 3
+  study = Study.new(samples.plan(1), 25, 25)
+  expect not study.advanced(3 * 24).is_ranking_due()
+
+  surveyed = study.advanced(1_000_000)
+  expect surveyed.is_ranking_due() and surveyed.advanced(3 * 24).tried == 3
 }
