@@ -50,6 +50,7 @@ pub type Reply =
   | finished(Report)
   | stopped(Report)
   | canceled(OnStudy)
+  | working
   | error(Refusal)
 
 pub Reply is Json { tag = :member("type") }

@@ -7,7 +7,7 @@ import tasks
 import server/listener
 import ./calls
 import ./protocol { Code, Refusal, Response }
-import ./session { Session }
+import ./session { Job, Session }
 import ./study { Study }
 
 const max_line_size = 64 << 10
@@ -41,9 +41,34 @@ fn serve(edit connection: listener.Connection) {
       continue
     }
 
-    study = answer_during_batch(edit connection, edit session, job.study, batch_ended)
-    if session.end_turn(number, study) is some(reply) {
-      connection.send(Response(job.call_id, reply).line())
+    (input, study) = answer_during_batch(edit connection, edit session, job.study, batch_ended)
+    end_turn(edit connection, edit session, number, Job { ..job, study })
+    if input is :ended { return finish_studies(edit connection, edit session) }
+  }
+}
+
+fn end_turn(
+  edit connection: listener.Connection,
+  edit session: Session,
+  number: Int,
+  take job: Job,
+) {
+  reply = session.end_turn(number, take job.study) else return
+  connection.send(Response(job.call_id, reply).line())
+}
+
+// A client that has closed its sending side may still be reading, as a script that pipes in its
+// calls is, or it may have gone. Only a write can tell, so this writes at least once a second.
+fn finish_studies(edit connection: listener.Connection, edit session: Session) {
+  var last_heartbeat = Clock.monotonic()
+  while session.next_turn() is some((number, job)) {
+    connection.flush()
+    connection.mark_idle()
+    study = calls.compute(() => job.study.advanced(work_per_batch))
+    end_turn(edit connection, edit session, number, Job { ..job, study })
+    if Clock.monotonic() - last_heartbeat >= 1s {
+      connection.send(Response(none, :working).line())
+      last_heartbeat = Clock.monotonic()
     }
   }
 }
@@ -59,28 +84,39 @@ fn BatchState.end(edit self) {
 
 fn BatchState.has_ended(self) -> Bool { @is_over }
 
+type Input = open | ended
+
 // Answers calls until the study's next batch is done, and returns the study as it is then.
 fn answer_during_batch(
   edit connection: listener.Connection,
   edit session: Session,
   study: Study,
   ended: tasks.Notify,
-) -> Study {
+) -> (Input, Study) {
   with Batch = BatchState { ended } {
-    (_, advanced) = tasks.all(
-      () => while not Batch.has_ended() {
-        connection.mark_idle()
-        line = connection.read_line_or(max_line_size, ended, () => Batch.has_ended()) else break
-        answer(edit connection, edit session, line)
+    tasks.all(
+      () => {
+        while not Batch.has_ended() {
+          connection.mark_idle()
+          line = connection.read_line_or(
+            max_line_size,
+            ended,
+            () => Batch.has_ended(),
+          ) catch :closed {
+            return Input.ended
+          }
+
+          answer(edit connection, edit session, line else break)
+        }
+
+        Input.open
       },
       () => {
-        result = calls.compute(() => study.advanced(work_per_batch))
+        advanced = calls.compute(() => study.advanced(work_per_batch))
         Batch.end()
-        result
+        advanced
       },
     )
-
-    advanced
   }
 }
 
