@@ -1,0 +1,89 @@
+#!/usr/bin/env python3
+"""The largest calls, and many clients at once on real threads."""
+import os
+import sys
+import threading
+import time
+from concurrent.futures import ThreadPoolExecutor
+
+sys.path.insert(0, os.path.join(os.path.dirname(os.path.abspath(__file__)), "support"))
+from client import TRIPLET, Client, server, study
+
+LARGEST_DESIGN = [
+    {"curvature": -0.0005 if i % 2 else 0.0005, "gap": 1, "opening": 60 if i else 10, "index": 1 if i % 2 else 1.5}
+    for i in range(64)
+]
+LARGEST_BEAM = {"rays": 10_000, "angles": list(range(8))}
+
+
+def adds_up(rays, launched):
+    return rays["launched"] == launched == rays["arrived"] + rays["blocked"] + rays["reflected"]
+
+
+def studied(other_studies):
+    """Returns one study's replies. Its design is released while it runs beside the others."""
+    client = Client()
+    client.ask("create", surfaces=TRIPLET)
+    for seed in range(other_studies):
+        client.send("study", **study(seed=seed, trials=10**7, rays=50 + 100 * seed))
+    ours = client.send("study", **study(trials=1000))
+    client.send("release", design=1)
+    client.send("create", surfaces=LARGEST_DESIGN)
+
+    replies = []
+    while not replies or replies[-1]["type"] != "finished":
+        reply = client.receive()
+        assert reply["type"] != "error", reply
+        if reply.pop("id") == ours and reply["type"] != "started":
+            replies.append(reply)
+    client.close()
+    return replies
+
+
+def check_repeatable():
+    alone = studied(0)
+    assert 0 < alone[-1]["passed"] < 1000 and adds_up(alone[-1]["rays"], 256_000), alone[-1]
+    with ThreadPoolExecutor(24) as pool:
+        assert all(replies == alone for replies in pool.map(studied, [0, 1, 2] * 8))
+
+
+def check_flood():
+    """A study moves on during an unbroken run of quick calls, and they are all answered."""
+    client = Client()
+    client.ask("create", surfaces=TRIPLET)
+    client.ask("study", **study(trials=200))
+    calls = b'{"id":0,"call":"focus","design":1}\n' * 200_000
+    threading.Thread(target=client.socket.sendall, args=(calls,), daemon=True).start()
+    kinds = []
+    answered = 0
+    while answered < 200_000 or "finished" not in kinds:
+        kind = client.receive()["type"]
+        answered += kind == "focus"
+        if kind != "focus":
+            kinds.append(kind)
+            assert kind != "ranking" or answered < 200_000, "the calls starved the study"
+    client.close()
+
+
+def check_largest():
+    client = Client()
+    for handle in range(1, 257):
+        assert client.ask("create", surfaces=LARGEST_DESIGN)["design"] == handle
+    for _ in range(16):
+        assert client.ask("study", **study(trials=10**7, **LARGEST_BEAM))["type"] == "started"
+    assert adds_up(client.ask("blur", design=1, **LARGEST_BEAM)["rays"], 80_000)
+
+    # Each of those studies would take weeks.
+    start = time.monotonic()
+    for _ in range(100):
+        assert client.ask("focus", design=1)["type"] == "focus"
+    assert time.monotonic() - start < 5, "quick calls waited for the studies"
+    return client
+
+
+with server():
+    check_repeatable()
+    check_flood()
+    busy = check_largest()
+
+assert busy.receive()["code"] == "shutting_down"
