@@ -21,6 +21,12 @@ pub fn run(edit session: Session, id: Int, call: Call) -> List<Response> {
     identical(session.jobs.get(number), job) or (call is :cancel(target) and target.study == number)
   }
 
+  // No call loses a design, except a release that names it.
+  claim every handle, design in (old session).designs {
+    identical(session.designs.get(handle), design)
+      or (call is :release(target) and target.design == handle)
+  }
+
   var responses = List<Response>()
   reply: Reply = match call {
     :create(design) => {

@@ -18,6 +18,14 @@ pub type Session {
 }
   claim @designs.size <= max_designs
   claim every handle, _ in @designs { handle <= @last_handle }
+
+  // A handle never comes to mean another design, even after it has been released.
+  claim every method {
+    @last_handle >= old @last_handle and every handle, design in @designs {
+      handle > old @last_handle or identical((old @designs).get(handle), design)
+    }
+  }
+
   claim @jobs.size <= max_studies
   claim every number, job in @jobs { number <= @last_study and not job.study.is_finished() }
 

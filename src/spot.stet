@@ -5,7 +5,7 @@ import ./design { Design }
 import ./lens { Lens }
 
 // Any two rays come close together somewhere, so it takes three to show a blur.
-pub const min_arrivals = 3
+const min_arrivals = 3
 
 // Rays whose slopes differ by less than this are parallel, but for rounding errors.
 const least_convergence = 1e-9

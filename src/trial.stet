@@ -37,6 +37,18 @@ pub fn Plan.of(
   goal: Goal,
 ) -> Plan? {
   require tolerances.size == design.surfaces.size
+  claim if result is some(plan) {
+    identical(plan.design, design)
+      and identical(plan.beam, beam)
+      and plan.seed == seed
+      and identical(plan.tolerances, tolerances)
+      and identical(plan.goal, goal)
+  }
+
+  claim if result is some(plan) {
+    plan.nominal_arrivals
+      == beam.shine_through(Lens.new(design)).bundles.map(each => each.rays.arrived)
+  }
 
   nominal = spot.measure(design, beam)
   nominal_blur = try nominal.at_best_focus?.blur
