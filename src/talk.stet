@@ -122,7 +122,13 @@ fn answer_during_batch(
 
 fn answer(edit connection: listener.Connection, edit session: Session, line: [u8]) {
   id = protocol.read_id(line) else fail NotACall {}
-  responses = calls.run(edit session, id, protocol.read_call(line)) catch Refusal(refusal) {
+  responses = {
+    call = protocol.read_call(line)
+
+    // Replies are held back while more calls are waiting, but shouldn't wait for rays to be traced.
+    if call is :blur(_) | :study(_) { connection.flush() }
+    calls.run(edit session, id, call)
+  } catch Refusal(refusal) {
     [Response(id, :error(refusal))]
   }
 

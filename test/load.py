@@ -1,5 +1,6 @@
 #!/usr/bin/env python3
 """The largest calls, and many clients at once on real threads."""
+import json
 import os
 import sys
 import threading
@@ -65,6 +66,18 @@ def check_flood():
     client.close()
 
 
+def check_prompt_replies():
+    """A reply doesn't wait for the slow calls that were sent along with its own."""
+    client = Client()
+    client.ask("create", surfaces=LARGEST_DESIGN)
+    blur = json.dumps({"id": 0, "call": "blur", "design": 1, **LARGEST_BEAM}).encode() + b"\n"
+    start = time.monotonic()
+    client.socket.sendall(blur * 12)
+    times = [time.monotonic() - start for _ in range(12) if client.receive()["type"] == "blur"]
+    assert times[0] < times[11] * 0.7, times
+    client.close()
+
+
 def check_largest():
     client = Client()
     for handle in range(1, 257):
@@ -84,6 +97,7 @@ def check_largest():
 with server():
     check_repeatable()
     check_flood()
+    check_prompt_replies()
     busy = check_largest()
 
 assert busy.receive()["code"] == "shutting_down"
