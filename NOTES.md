@@ -16,3 +16,25 @@
 5. A lens that is too blurred, too dark or can't be focused is never counted as passing.
 6. My quick calls are answered while studies run.
 7. The focal length and the blur are those that the laws of optics give.
+
+## Other rules that a user would notice
+- A ray is blocked if it misses a surface, meets it outside its opening or on the far half of its
+  sphere, or is bent away from the sensor. The sensor has no edge. Only total reflection counts.
+- Rays meet the surfaces in the order listed, even where two surfaces cross or an error makes a gap
+  negative. Nothing checks that a design's glass could be ground.
+- The beam is the same in every trial, so a first surface that is out of place blocks some of it.
+- Each surface's errors are independent, even for the two sides of one glass. A gap's error moves all
+  the later surfaces. An index of exactly 1 is air, and has no error.
+- With the same seed, a longer study begins with a shorter one's trials, and changing one tolerance
+  leaves the other errors as they were.
+- A trial with no best focus counts as too blurred. One with under three arrivals at some angle
+  counts as too dark, even if `min_light_percent` is 0.
+- A study's ray counts cover its trials, and not the rays that were traced to rank its surfaces.
+- Surfaces that tie in a ranking keep their order. Close ones may swap with the number of rays.
+- A design whose focal length would be over 10^12 mm is afocal.
+- A field that a call doesn't have is refused, so a misspelled setting can't go unnoticed.
+- A connection's studies take turns on one thread. They pause while their client isn't reading, and
+  it's dropped after a minute of that.
+- A connection is dropped after a silent minute, unless it has ever created a design. A line that
+  stalls partway for a minute drops it too.
+- A shutdown doesn't wait for studies.

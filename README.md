@@ -1,3 +1,135 @@
 # Lens Design Calculator
 
-A TCP server that holds lens designs as handles. Each call and each reply is one line of JSON.
+A TCP server that traces rays through lens designs. Create a handle to a design, ask for its focal
+length and blur, and run seeded manufacturing studies that stream their results in the background.
+
+    stet build
+    tmp/main --listen 127.0.0.1:9000
+
+It saves nothing, and has no sign-in or encryption, so listen only where you trust the callers.
+
+## An example
+This makes a 100 mm singlet, measures it and imagines a thousand of them.
+
+```python
+import socket
+
+server = socket.create_connection(("127.0.0.1", 9000))
+server.sendall(b"""\
+{"id":1,"call":"create","surfaces":[{"curvature":0.02,"gap":3,"opening":10,"index":1.5},{"curvature":0,"gap":98,"opening":11,"index":1}]}
+{"id":2,"call":"focus","design":1}
+{"id":3,"call":"blur","design":1}
+{"id":4,"call":"study","design":1,"seed":7,"trials":1000,"report_every":500,"max_blur":0.003,"tolerances":[{"curvature":0.001,"tilt":0.5}]}
+{"id":5,"call":"release","design":1}
+""")
+server.shutdown(socket.SHUT_WR)
+for line in server.makefile():
+    print(line, end="")
+```
+
+These are the replies, with some fields and digits left out. The release may come at any point in
+the study, which carries on.
+
+    {"type":"created","id":1,"design":1}
+    {"type":"focus","id":2,"focal_length":100,"back_focus":98}
+    {"type":"blur","id":3,…,"at_best_focus":{"distance":97.8059,"blur":0.00243,…}}
+    {"type":"started","id":4,"study":1,"nominal_blur":0.00243}
+    {"type":"released","id":5,"design":1}
+    {"type":"ranking","id":4,"surfaces":[{"surface":0,…,"worst_flaw":"curvature"},…]}
+    {"type":"progress","id":4,"tried":500,"passed":452,…,"share_passed":0.904,…}
+    {"type":"finished","id":4,"tried":1000,"passed":914,…,"share_passed":0.914,…}
+
+## The protocol
+Each call and each reply is one line of JSON, and a call can have 64 KiB. A call's `id` is any
+integer, and comes back in its replies. Calls are answered in order, and the later replies of
+studies come in between. Lengths are in millimeters, and angles in degrees.
+
+| `call` | Its fields | The `type` of its reply |
+|-|-|-|
+| `create` | `surfaces` | `created`, with the handle in `design` |
+| `release` | `design` | `released` |
+| `focus` | `design` | `focus`, with the paraxial `focal_length` and `back_focus`, or else `afocal` |
+| `blur` | `design`, and optionally `rays` and `angles` | `blur` |
+| `study` | see below | `started`, `ranking`, any number of `progress`, and `finished` |
+| `cancel` | `study`, the number from `started` | `canceled`, after the study's replies end with `stopped` |
+
+Handles and studies belong to their connection, which can have 256 and 16 of them at a time.
+
+### Designs
+A design has 1 to 64 spherical or flat surfaces, in the order that light meets them, starting in air.
+
+| Field | Meaning | Range |
+|-|-|-|
+| `curvature` | 1 / radius, positive if the center lies toward the sensor | -2 to 2 |
+| `gap` | to the next surface, or from the last one to the sensor | 0 to 10,000 |
+| `opening` | the clear diameter, which can't be wider than the sphere | 0.001 to 10,000 |
+| `index` | the refractive index of what fills the gap, where 1 is air | 1 to 5 |
+
+For an iris, list a flat surface with air on both sides.
+
+### Blur
+For each of 1 to 8 `angles` from the axis (-89 to 89, by default `[0]`), a parallel beam of `rays`
+rays (3 to 10,000, by default 256) fills the first opening evenly. The reply has:
+- `rays`: how many were `launched`, and how many `arrived`, were `blocked` or were `reflected`.
+- `arrived_by_angle`. If an iris lets few through, launch more.
+- `at_sensor` and `at_best_focus`, each with the sensor's `distance` from the last surface, the
+  `blur` and the `blur_by_angle`. A blur is the RMS distance of the rays from the center of their
+  own angle's spot. The best focus is the one flat plane with the least blur over all the angles.
+
+Both are null if fewer than three rays arrive at some angle. `at_best_focus` is also null if the
+rays don't converge behind the lens.
+
+### Studies
+| Field | Meaning |
+|-|-|
+| `design`, `rays`, `angles` | as for `blur` |
+| `seed` | a signed 64-bit integer |
+| `trials` | how many lenses to imagine, from 1 to 10,000,000 |
+| `tolerances` | a list with one entry for each surface, or a single entry for them all |
+| `max_blur` | the most blur that passes, at each lens's own best focus |
+| `min_light_percent` | the share of the design's arrivals that must still arrive at each angle, by default 90 |
+| `report_every` | the number of trials between reports, by default a tenth of them |
+
+An entry of `tolerances` may have a `curvature` (up to 1), `gap` (100), `index` (0.5), `decenter`
+(100) and `tilt` (10). Each is 0 if it's left out. Every error is drawn evenly from minus to plus its
+tolerance, and decenter and tilt are drawn once for x and once for y.
+
+`progress`, `finished` and `stopped` have the running totals: `tried`, `passed`, `too_blurred`,
+`too_dark`, `share_passed` (once a lens has been tried) and `rays`.
+
+`ranking` lists the `surfaces`, numbered from 0, beginning with the one that most needs care. To rank
+them, each error is tried alone at both ends of its tolerance. `blur_growth` is the root sum of
+squares of the blur that a surface's errors add, and `worst_flaw` names the worst of them. A surface
+`ruins_lens`, and comes first, if one error can leave the lens too dark or with no focus. Ranking
+takes as long as 14 trials for each surface. That's milliseconds for a triplet, and about two
+minutes for the largest design and beam.
+
+A client that closes its sending side still gets its studies' results, along with a
+`{"type":"working"}` about once a second.
+
+### Errors
+An `error` has a `code` and a `message`.
+- These refuse one call: `bad_call`, `no_such_design`, `no_such_study`, `no_focus`,
+  `too_many_designs`, `too_many_studies` and `server_full`.
+- These have no `id`, and close the connection: `not_a_call` (the line isn't a JSON object with an
+  integer `id`), `line_too_long`, `idle`, `shutting_down` and `server_full`.
+
+## What's proved, and what's tested
+Proved, for every call that returns:
+- In a blur, a trial and a study's report, the arrived, blocked and reflected rays add up to those
+  launched, and that's the beam's size for each lens.
+- A report's pass count is the number of the trials so far that pass. That depends only on the
+  design, the seed and the study's settings, and not on batches or other calls.
+- No call changes a running study, except a cancel that names it. So a release doesn't.
+- No call loses a design, except a release that names it, and a handle never comes to mean another.
+- A trial passes exactly when its lens keeps enough light at every angle, and has a best focus behind
+  it with no more than the blur allowed. Finding that focus and blur is only tested.
+- A ranking lists every surface once. Its order is only tested.
+
+Only tested:
+- The optics, against the lensmaker's equation, a trigonometric ray trace, third-order aberration
+  theory and exact cases such as a ball and a prism. So is the spread of the errors.
+- Reading calls, writing replies, and the loop that hands each batch back to its study. That includes
+  getting the same replies with many clients at once, and quick answers while studies run.
+
+The ranges of a call's numbers are checked as it's read.

@@ -48,6 +48,18 @@ def check_repeatable():
         assert all(replies == alone for replies in pool.map(studied, [0, 1, 2] * 8))
 
 
+def check_readme_study():
+    """A seed gives the count that README.md shows, in every run of every build."""
+    client = Client()
+    front = {"curvature": 0.02, "gap": 3, "opening": 10, "index": 1.5}
+    client.ask("create", surfaces=[front, {"curvature": 0, "gap": 98, "opening": 11, "index": 1}])
+    tolerances = [{"curvature": 0.001, "tilt": 0.5}]
+    client.send("study", **study(seed=7, trials=1000, max_blur=0.003, tolerances=tolerances))
+    finished = next(reply for reply in iter(client.receive, None) if reply["type"] == "finished")
+    assert finished["passed"] == 914, finished
+    client.close()
+
+
 def check_flood():
     """A study moves on during an unbroken run of quick calls, and they are all answered."""
     client = Client()
@@ -96,6 +108,7 @@ def check_largest():
 
 with server():
     check_repeatable()
+    check_readme_study()
     check_flood()
     check_prompt_replies()
     busy = check_largest()
