@@ -1,8 +1,11 @@
 // Measures the spots that a beam makes on a sensor, and finds where they are smallest.
+part proofs/spot
+
 import json { Json }
 import ./beam { Beam, Bundle, Light, RayCounts }
 import ./design { Design }
 import ./lens { Lens }
+import ./sharpness { best_focus, is_measurable, is_spot_at, path_of, stray_of }
 
 // Any two rays come close together somewhere, so it takes three to show a blur.
 const min_arrivals = 3
@@ -19,21 +22,44 @@ pub data Spot {
 
 // How a ray strays from the average of its bundle: by (x, y) in the plane of the last vertex, and
 // by (dx, dy) more for each millimeter beyond that.
-data Stray { x: F64, y: F64, dx: F64, dy: F64 }
+pub data Stray { x: F64, y: F64, dx: F64, dy: F64 }
 
-// The light behind a lens, with a list of strays for each field angle.
-pub type Image { bundles: List<List<Stray>> }
+// The light behind a lens, with a list of strays for each field angle. `plane` is the z of its last
+// vertex.
+pub type Image {
+  bundles: List<List<Stray>>,
+  pub readonly light: ProofOnly<Light>,
+  pub readonly plane: ProofOnly<F64>,
+}
+  claim is_measurable(@light)
+  claim @bundles.size == @light.bundles.size
+    and every i, bundle in @light.bundles { are_strays_of(@bundles[i], bundle, @plane) }
+
+// No ray that arrives is left out of a blur, and none is counted twice.
+spec fn are_strays_of(found: [Stray], bundle: Bundle, plane: F64) -> Bool {
+  found.size == bundle.arrivals.size
+    and every i, ray in bundle.arrivals { identical(found[i], stray_of(ray, bundle, plane)) }
+}
 
 // Returns none if some angle has too few arrivals, since a blur that left that angle out would
 // flatter the lens.
 pub fn Image.of(lens: Lens, light: Light) -> Image? {
-  claim (result is not none) == light.bundles.all(bundle => bundle.arrivals.size >= min_arrivals)
+  claim (result is not none) == is_measurable(light)
+  claim if result is some(image) {
+    identical(image.light, light) and identical(image.plane, lens.last_vertex)
+  }
 
   if light.bundles.any(bundle => bundle.arrivals.size < min_arrivals) { return none }
-  Image { bundles: light.bundles.map(bundle => strays(bundle, lens.last_vertex)) }
+  Image {
+    bundles: light.bundles.map(bundle => strays(bundle, lens.last_vertex)),
+    light: proof_only(light),
+    plane: proof_only(lens.last_vertex),
+  }
 }
 
 fn strays(bundle: Bundle, plane: F64) -> List<Stray> {
+  claim are_strays_of(result, bundle, plane)
+
   var paths = bundle.arrivals.map(ray => {
     (dx, dy) = (ray.direction.x / ray.direction.z, ray.direction.y / ray.direction.z)
     to_plane = plane - ray.point.z
@@ -43,7 +69,15 @@ fn strays(bundle: Bundle, plane: F64) -> List<Stray> {
   count = F64(paths.size)
   (x, y) = (paths.sum(path => path.x) / count, paths.sum(path => path.y) / count)
   (dx, dy) = (paths.sum(path => path.dx) / count, paths.sum(path => path.dy) / count)
-  for edit path in paths {
+  proof same_sum(paths, path => path.x, bundle.arrivals, ray => path_of(ray, plane).x)
+  proof same_sum(paths, path => path.y, bundle.arrivals, ray => path_of(ray, plane).y)
+  proof same_sum(paths, path => path.dx, bundle.arrivals, ray => path_of(ray, plane).dx)
+  proof same_sum(paths, path => path.dy, bundle.arrivals, ray => path_of(ray, plane).dy)
+  for done, edit path in paths {
+    invariant every i, ray in bundle.arrivals {
+      identical(paths[i], if i < done { stray_of(ray, bundle, plane) } else { path_of(ray, plane) })
+    }
+
     path = Stray { x: path.x - x, y: path.y - y, dx: path.dx - dx, dy: path.dy - dy }
   }
 
@@ -55,13 +89,18 @@ fn Stray.squared_at(self, distance: F64) -> F64 {
   x * x + y * y
 }
 
-fn Image.mean(self, f: fn(Stray) -> F64) -> F64 {
+inline fn Image.mean(self, f: fn(Stray) -> F64) -> F64 {
   @bundles.sum(bundle => bundle.sum(f)) / F64(@bundles.sum(bundle => bundle.size))
 }
 
 pub fn Image.spot_at(self, distance: F64) -> Spot {
-  claim identical(result.distance, distance)
+  claim is_spot_at(result, @light, @plane, distance)
 
+  proof same_totals(
+    self,
+    stray => stray.squared_at(distance),
+    stray => sharpness.squared_miss(stray, distance),
+  )
   Spot {
     distance,
     blur: @mean(stray => stray.squared_at(distance)).sqrt(),
@@ -75,6 +114,14 @@ pub fn Image.spot_at(self, distance: F64) -> Spot {
 // if the rays don't converge behind the lens.
 pub fn Image.best_spot(self) -> Spot? {
   claim if result is some(spot) { spot.distance > 0.0 }
+  claim is_spot_at(result, @light, @plane, best_focus(@light, @plane))
+
+  proof same_totals(
+    self,
+    stray => stray.dx * stray.dx + stray.dy * stray.dy,
+    sharpness.squared_slope,
+  )
+  proof same_totals(self, stray => stray.x * stray.dx + stray.y * stray.dy, sharpness.outward_drift)
 
   // The blur's square is a parabola in the distance, and this is its lowest point.
   convergence = @mean(stray => stray.dx * stray.dx + stray.dy * stray.dy)
@@ -95,6 +142,7 @@ pub Measurement is Json { writes_null = true }
 // Measures a design as it's listed, with no errors.
 pub fn measure(design: Design, beam: Beam) -> Measurement {
   claim result.rays.adds_up() and result.rays.launched == beam.points.size * beam.directions.size
+  claim result.describes(design, beam.shine_through(Lens.new(design)), Lens.new(design).last_vertex)
 
   lens = Lens.new(design)
   light = beam.shine_through(lens)
@@ -105,4 +153,17 @@ pub fn measure(design: Design, beam: Beam) -> Measurement {
     at_sensor: image?.spot_at(design.surfaces[design.surfaces.size - 1].gap),
     at_best_focus: image?.best_spot(),
   }
+}
+
+spec fn Measurement.describes(self, design: Design, light: Light, plane: F64) -> Bool {
+  sensor: F64? = if is_measurable(light) {
+    design.surfaces[design.surfaces.size - 1].gap
+  } else {
+    none
+  }
+
+  @rays == light.rays
+    and @arrived_by_angle == light.bundles.map(bundle => bundle.rays.arrived)
+    and is_spot_at(@at_sensor, light, plane, sensor)
+    and is_spot_at(@at_best_focus, light, plane, best_focus(light, plane))
 }

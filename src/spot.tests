@@ -67,3 +67,53 @@ test "any design's spots are finite" (rows: [(i8, u8, u8, u8); 3], angle: beam.F
   at_best = found.at_best_focus else return
   expect at_best.distance.is_finite() and at_best.blur <= at_sensor.blur + 1e-12
 }
+
+// A slow blur, which shares no formula with the code and never finds a center. The squared
+// distances of n points from their center add up to those between every ordered pair of them, over
+// 2n.
+fn blur_by_pairs(bundles: [Bundle], z: F64) -> F64 {
+  var squares = 0.0, rays = 0
+  for bundle in bundles {
+    hits = bundle.arrivals.map(ray => {
+      ray.point.plus(ray.direction.times((z - ray.point.z) / ray.direction.z))
+    })
+
+    squares += hits.sum(a => hits.sum(b => a.minus(b).dot(a.minus(b)))) / F64(2 * hits.size)
+    rays += hits.size
+  }
+
+  (squares / F64(rays)).sqrt()
+}
+
+// The back opening cuts off more of the slanted beam, so the two angles have different weights.
+test "no sensor is sharper than the best focus" (front: u8, back: i8, tilt: i8, shift: i8) {
+  design = samples.from_radii([
+    (15.0 + F64(front) / 8.0, 6.0, 10.0, 1.6),
+    (if back == 0 { 0.0 } else { 12_800.0 / F64(back) }, 40.0, 9.0, 1.0),
+  ])
+  beam = Beam.new(design, 16, [0.0, F64(tilt) / 6.0])
+  bundles = beam.shine_through(Lens.new(design)).bundles
+  spot = measure(design, beam).at_best_focus else panic("there is no focus")
+
+  z = 6.0 + spot.distance
+  expect spot.blur.is_near(blur_by_pairs(bundles, z), 1e-12)
+  for i, blur in spot.blur_by_angle {
+    expect blur.is_near(blur_by_pairs(bundles[i..i + 1], z), 1e-12)
+  }
+
+  for move in [-1e-4, 1e-4, F64(shift) / 10.0] {
+    expect blur_by_pairs(bundles, z + move) >= spot.blur - 1e-12
+  }
+}
+
+test "it takes three arrivals to measure a blur" {
+  // An iris lets through this many of the ten rays.
+  arrivals = each(2, 3)
+  iris = 10.0 * (F64(arrivals) / 10.0).sqrt()
+  design =
+    samples.from_radii([(0.0, 1.0, 10.0, 1.0), (0.0, 1.0, iris, 1.0), (50.0, 150.0, 10.0, 1.5)])
+  found = measure(design, Beam.new(design, 10, [0.0]))
+  expect found.arrived_by_angle == [arrivals]
+  expect (found.at_sensor is not none) == (arrivals == 3)
+  expect (found.at_best_focus is not none) == (arrivals == 3)
+}

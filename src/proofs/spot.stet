@@ -1,0 +1,38 @@
+part of spot
+
+// Floats that are the same, and in the same order, have the same sum.
+proof fn same_sum<A: Exact, B: Exact>(xs: [A], f: fn(A) -> F64, ys: [B], g: fn(B) -> F64) {
+  require xs.size == ys.size, every i in 0..xs.size { identical(f(xs[i]), g(ys[i])) }
+  claim identical(xs.sum(f), ys.sum(g))
+
+  if xs.size > 0 { same_sum(xs[..xs.size - 1], f, ys[..ys.size - 1], g) }
+}
+
+// Adding up `f` over an image's strays is adding up its twin `g` over the rays that they came from.
+proof fn same_totals(image: Image, f: fn(Stray) -> F64, g: fn(Stray) -> F64) {
+  require every stray: Stray { identical(f(stray), g(stray)) }
+
+  spec bundles = image.light.bundles
+  claim every i, bundle in bundles {
+    identical(image.bundles[i].sum(f), sharpness.total(bundle, image.plane, g))
+  }
+
+  claim identical(
+    image.bundles.sum(each => each.sum(f)) / F64(image.bundles.sum(each => each.size)),
+    sharpness.mean(image.light, image.plane, g),
+  )
+
+  prove every i, bundle in bundles {
+    identical(image.bundles[i].sum(f), sharpness.total(bundle, image.plane, g))
+  } by {
+    same_sum(image.bundles[i], f, bundle.arrivals, ray => g(stray_of(ray, bundle, image.plane)))
+  }
+
+  same_sum(
+    image.bundles,
+    each => each.sum(f),
+    bundles,
+    bundle => sharpness.total(bundle, image.plane, g),
+  )
+  prove image.bundles.sum(each => each.size) == bundles.sum(bundle => bundle.arrivals.size)
+}

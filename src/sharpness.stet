@@ -1,0 +1,79 @@
+// What blur and best focus mean, in terms of the rays that arrive. Claims hold spot.stet to these
+// definitions, so they share no code and no constant with it.
+//
+// `plane` is the z of the lens's last vertex, and a `distance` is measured from there.
+import ./beam { Bundle, Light }
+import ./lens { Ray }
+import ./spot { Spot, Stray }
+
+pub spec fn is_measurable(light: Light) -> Bool {
+  every bundle in light.bundles { bundle.arrivals.size >= 3 }
+}
+
+// Where a ray crosses the plane, and its slopes.
+pub spec fn path_of(ray: Ray, plane: F64) -> Stray {
+  (dx, dy) = (ray.direction.x / ray.direction.z, ray.direction.y / ray.direction.z)
+  ahead = plane - ray.point.z
+  Stray { x: ray.point.x + dx * ahead, y: ray.point.y + dy * ahead, dx, dy }
+}
+
+// A ray's path, less the average path of all the rays from its angle.
+pub spec fn stray_of(ray: Ray, bundle: Bundle, plane: F64) -> Stray {
+  own = path_of(ray, plane)
+  count = F64(bundle.arrivals.size)
+  Stray {
+    x: own.x - bundle.arrivals.sum(other => path_of(other, plane).x) / count,
+    y: own.y - bundle.arrivals.sum(other => path_of(other, plane).y) / count,
+    dx: own.dx - bundle.arrivals.sum(other => path_of(other, plane).dx) / count,
+    dy: own.dy - bundle.arrivals.sum(other => path_of(other, plane).dy) / count,
+  }
+}
+
+pub spec fn total(bundle: Bundle, plane: F64, f: fn(Stray) -> F64) -> F64 {
+  bundle.arrivals.sum(ray => f(stray_of(ray, bundle, plane)))
+}
+
+// Every ray that arrives has the same weight.
+pub spec fn mean(light: Light, plane: F64, f: fn(Stray) -> F64) -> F64 {
+  light.bundles.sum(bundle => total(bundle, plane, f))
+    / F64(light.bundles.sum(bundle => bundle.arrivals.size))
+}
+
+// The square of how far a ray lands from the center of its angle's spot.
+pub spec fn squared_miss(stray: Stray, distance: F64) -> F64 {
+  (x, y) = (stray.x + stray.dx * distance, stray.y + stray.dy * distance)
+  x * x + y * y
+}
+
+pub spec fn blur_at(light: Light, plane: F64, distance: F64) -> F64 {
+  mean(light, plane, stray => squared_miss(stray, distance)).sqrt()
+}
+
+pub spec fn angle_blur_at(bundle: Bundle, plane: F64, distance: F64) -> F64 {
+  (total(bundle, plane, stray => squared_miss(stray, distance)) / F64(bundle.arrivals.size)).sqrt()
+}
+
+pub spec fn squared_slope(stray: Stray) -> F64 { stray.dx * stray.dx + stray.dy * stray.dy }
+
+pub spec fn outward_drift(stray: Stray) -> F64 { stray.x * stray.dx + stray.y * stray.dy }
+
+// The square of the blur at distance d is a * d^2 + 2 * b * d + c, which is least at -b / a. There
+// is no focus if the rays are parallel, or if that isn't behind the lens.
+pub spec fn best_focus(light: Light, plane: F64) -> F64? {
+  a = mean(light, plane, squared_slope)
+  b = mean(light, plane, outward_drift)
+  is_parallel = a.sqrt() < 1e-9
+  if is_measurable(light) and not is_parallel and -b / a > 0.0 { -b / a } else { none }
+}
+
+// Whether `found` is the spot on a sensor at this distance. With no distance, there is no spot.
+pub spec fn is_spot_at(found: Spot?, light: Light, plane: F64, sensor: F64?) -> Bool {
+  distance = sensor else return found is none
+  found is some(spot)
+    and identical(spot.distance, distance)
+    and identical(spot.blur, blur_at(light, plane, distance))
+    and spot.blur_by_angle.size == light.bundles.size
+    and every i, bundle in light.bundles {
+      identical(spot.blur_by_angle[i], angle_blur_at(bundle, plane, distance))
+    }
+}
