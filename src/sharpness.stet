@@ -2,6 +2,8 @@
 // definitions, so they share no code and no constant with it.
 //
 // `plane` is the z of the lens's last vertex, and a `distance` is measured from there.
+part proofs/sharpness
+
 import ./beam { Bundle, Light }
 import ./lens { Ray }
 import ./spot { Spot, Stray }
@@ -35,8 +37,11 @@ pub spec fn total(bundle: Bundle, plane: F64, f: fn(Stray) -> F64) -> F64 {
 
 // Every ray that arrives has the same weight.
 pub spec fn mean(light: Light, plane: F64, f: fn(Stray) -> F64) -> F64 {
-  light.bundles.sum(bundle => total(bundle, plane, f))
-    / F64(light.bundles.sum(bundle => bundle.arrivals.size))
+  light.bundles.sum(bundle => total(bundle, plane, f)) / arrival_count(light)
+}
+
+spec fn arrival_count(light: Light) -> F64 {
+  F64(light.bundles.sum(bundle => bundle.arrivals.size))
 }
 
 // The square of how far a ray lands from the center of its angle's spot.
@@ -47,6 +52,21 @@ pub spec fn squared_miss(stray: Stray, distance: F64) -> F64 {
 
 pub spec fn blur_at(light: Light, plane: F64, distance: F64) -> F64 {
   mean(light, plane, stray => squared_miss(stray, distance)).sqrt()
+}
+
+// A small blur can't hide a wild ray: with n arrivals, none misses by more than root n blurs.
+pub proof fn no_ray_is_hidden(light: Light, plane: F64, distance: F64) {
+  // A beam has 80,000 at most.
+  require light.bundles.sum(bundle => bundle.arrivals.size) <= 1 << 56
+
+  spec blur = blur_at(light, plane, distance)
+  claim blur.is_nan() or every bundle in light.bundles {
+    every ray in bundle.arrivals {
+      (squared_miss(stray_of(ray, bundle, plane), distance) / arrival_count(light)).sqrt() <= blur
+    }
+  }
+
+  mean_covers_rays(light, plane, stray => squared_miss(stray, distance))
 }
 
 pub spec fn angle_blur_at(bundle: Bundle, plane: F64, distance: F64) -> F64 {

@@ -125,8 +125,10 @@ pub fn Image.best_spot(self) -> Spot? {
 
   // The blur's square is a parabola in the distance, and this is its lowest point.
   convergence = @mean(stray => stray.dx * stray.dx + stray.dy * stray.dy)
+  prove identical(convergence, sharpness.mean(@light, @plane, sharpness.squared_slope))
   if convergence.sqrt() < least_convergence { return none }
   distance = -@mean(stray => stray.x * stray.dx + stray.y * stray.dy) / convergence
+  prove identical(distance, -sharpness.mean(@light, @plane, sharpness.outward_drift) / convergence)
   if distance > 0.0 { @spot_at(distance) } else { none }
 }
 

@@ -2,6 +2,7 @@
 import ./beam { Beam, Light, RayCounts }
 import ./design { Design }
 import ./lens { Lens }
+import ./sharpness { best_focus, blur_at, is_measurable }
 import ./spot { Image }
 import ./tolerance { Errors, Tolerances }
 
@@ -27,6 +28,15 @@ pub type Plan {
   pub readonly nominal_blur: F64,
 }
   claim @tolerances.size == @design.surfaces.size
+  claim identical(least_blur(@beam, Lens.new(@design)), @nominal_blur)
+  claim @nominal_arrivals
+    == @beam.shine_through(Lens.new(@design)).bundles.map(each => each.rays.arrived)
+
+// A lens's blur at its own best focus, or none if it has no focus.
+pub spec fn least_blur(beam: Beam, lens: Lens) -> F64? {
+  light = beam.shine_through(lens)
+  blur_at(light, lens.last_vertex, try best_focus(light, lens.last_vertex))
+}
 
 // Returns none if the design has no focus even when it's made perfectly.
 pub fn Plan.of(
@@ -45,10 +55,7 @@ pub fn Plan.of(
       and identical(plan.goal, goal)
   }
 
-  claim if result is some(plan) {
-    plan.nominal_arrivals
-      == beam.shine_through(Lens.new(design)).bundles.map(each => each.rays.arrived)
-  }
+  claim (result is none) == (least_blur(beam, Lens.new(design)) is none)
 
   nominal = spot.measure(design, beam)
   nominal_blur = try nominal.at_best_focus?.blur
@@ -60,12 +67,27 @@ pub type Finding = dark | unfocused | blur(F64)
 
 // Finds the blur of a lens at its own best focus.
 pub fn Plan.inspect(self, lens: Lens, light: Light) -> Finding {
+  claim identical(result, @finding(lens, light))
+
   for i, bundle in light.bundles {
     if 100 * bundle.rays.arrived < @goal.min_light_percent * @nominal_arrivals[i] { return :dark }
   }
 
   image = Image.of(lens, light) else return :dark
+  prove @is_bright(light)
   :blur(image.best_spot()?.blur else return :unfocused)
+}
+
+pub spec fn Plan.finding(self, lens: Lens, light: Light) -> Finding {
+  if not @is_bright(light) { return :dark }
+  distance = best_focus(light, lens.last_vertex) else return :unfocused
+  :blur(blur_at(light, lens.last_vertex, distance))
+}
+
+spec fn Plan.is_bright(self, light: Light) -> Bool {
+  is_measurable(light) and every i, bundle in light.bundles {
+    100 * bundle.rays.arrived >= @goal.min_light_percent * (@nominal_arrivals.get(i) else 0)
+  }
 }
 
 pub type Verdict = passed | too_blurred | too_dark
@@ -79,6 +101,8 @@ pub fn Plan.imagine(self, number: Int) -> Lens {
 pub fn Plan.run_trial(self, number: Int) -> Trial {
   claim result.rays.adds_up() and result.rays.launched == @beam.points.size * @beam.directions.size
   claim (result.verdict is :passed) == @is_fit_to_sell(@imagine(number))
+  claim (result.verdict is :too_dark) == not @is_bright(@beam.shine_through(@imagine(number)))
+  claim result.rays == @beam.shine_through(@imagine(number)).rays
 
   lens = @imagine(number)
   light = @beam.shine_through(lens)
@@ -95,13 +119,8 @@ pub fn Plan.run_trial(self, number: Int) -> Trial {
 // behind the lens.
 spec fn Plan.is_fit_to_sell(self, lens: Lens) -> Bool {
   light = @beam.shine_through(lens)
-  is_bright = every i, bundle in light.bundles {
-    100 * bundle.rays.arrived >= @goal.min_light_percent * (@nominal_arrivals.get(i) else 0)
-  }
-
-  is_bright
-    and Image.of(lens, light) is some(image)
-    and image.best_spot() is some(best)
-    and best.distance > 0.0
-    and best.blur <= @goal.max_blur
+  @is_bright(light)
+    and best_focus(light, lens.last_vertex) is some(distance)
+    and distance > 0.0
+    and blur_at(light, lens.last_vertex, distance) <= @goal.max_blur
 }

@@ -60,3 +60,16 @@ test "a lens that comes out diverging doesn't pass, whatever blur is allowed" {
     expect verdict == if is_converging { :passed } else { :too_blurred }
   }
 }
+
+test "a lens is too dark if any one angle is, and just enough light will do" {
+  design = samples.from_radii([(50.0, 150.0, 10.0, 1.5)])
+  plan = Plan.of(design, Beam.new(design, 40, [0.0, 2.0]), [Tolerances {}], 1, within(1.0))
+    else panic("there is no focus")
+  lens = Lens.new(design)
+  (angle, arrived) = (each(0, 1), each(35, 36))
+
+  var light = plan.beam.shine_through(lens)
+  light.bundles[angle].arrivals.truncate(arrived)
+  light.bundles[angle].rays = RayCounts { launched: 40, arrived, blocked: 40 - arrived }
+  expect (plan.inspect(lens, light) is :dark) == (arrived == 35)
+}
