@@ -129,6 +129,10 @@ pub fn Session.end_turn(edit self, number: Int, take study: Study) -> Reply? {
     identical(report, study.report())
   }
 
+  claim if result is some(:ranking(ranking)) {
+    identical(ranking.surfaces, study.survey.ranking(study.plan.value))
+  }
+
   if not @jobs.has(number) { return none }
   if study.is_finished() {
     @jobs.swap_remove(number)

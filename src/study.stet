@@ -23,6 +23,10 @@ pub type Study {
 
   claim @rays.adds_up() and @rays.launched == @tried * rays_per_trial(@plan.value)
 
+  // The surfaces are ranked by this plan's own probes, and before its first trial.
+  claim @survey.is_of(@plan.value)
+  claim @tried == 0 or @survey.is_complete(@plan.value)
+
 pub spec fn passes_among(plan: Plan, tried: Int) -> Int {
   range_list(0, tried).count(number => plan.run_trial(number).verdict is :passed)
 }
@@ -65,7 +69,7 @@ pub fn Study.advanced(take self, work: Int) -> Study {
 }
 
 fn Study.run_next_trial(edit self) {
-  require @tried < @trials
+  require @tried < @trials and @survey.is_complete(@plan.value)
 
   trial = @plan.run_trial(@tried)
   match trial.verdict {

@@ -1,6 +1,7 @@
 import ./beam { Beam }
 import ./design { Design }
 import ./samples
+import ./spot
 import ./tolerance { Tolerances }
 import ./trial { Goal }
 
@@ -52,4 +53,53 @@ test "care with the first in the ranking saves more lenses than care with the la
   first_perfect[ranking[0].surface] = Tolerances {}
   last_perfect[ranking[5].surface] = Tolerances {}
   expect passes(first_perfect) > passes(last_perfect) + 15
+}
+
+// Makes a flaw by editing the design, and measures it as a blur call would, but in the plan's beam.
+fn blur_of_edited(plan: Plan, surface: Int, flaw: Flaw, sign: F64) -> F64 {
+  var surfaces = plan.design.surfaces
+  limits = plan.tolerances[surface]
+  match flaw {
+    :curvature => surfaces[surface].curvature += sign * limits.curvature
+    :gap => surfaces[surface].gap += sign * limits.gap
+    else => if surfaces[surface].index != 1.0 { surfaces[surface].index += sign * limits.index }
+  }
+
+  spot.measure(Design { surfaces }, plan.beam).at_best_focus?.blur else panic("there is no focus")
+}
+
+test "a ranking agrees with editing the design by hand" (rows: [(u8, u8, u8); 6]) {
+  tolerances = rows.map(((curvature, gap, index)) => {
+    Tolerances { curvature: F64(curvature) / 4e5, gap: F64(gap) / 1e3, index: F64(index) / 2e4 }
+  })
+
+  plan = plan_for(samples.triplet(), tolerances)
+  ranking = ranked(plan)
+  expect ranking.map(entry => entry.surface).sorted() == [0, 1, 2, 3, 4, 5]
+  expect ranking.map(entry => -entry.blur_growth).is_sorted()
+  for entry in ranking {
+    var squares = 0.0, most = 0.0, worst_flaw: Flaw? = none
+    for flaw in [Flaw.curvature, :gap, :index] {
+      blurs = [-1.0, 1.0].map(sign => blur_of_edited(plan, entry.surface, flaw, sign))
+      added = max(blurs[0], blurs[1]) - plan.nominal_blur
+      if added > 0.0 { squares += added * added }
+      if added > most { (most, worst_flaw) = (added, flaw) }
+    }
+
+    expect not entry.ruins_lens and entry.worst_flaw == worst_flaw
+    expect entry.blur_growth.is_near(squares.sqrt(), 1e-12)
+  }
+}
+
+test "any design that has a focus can be ranked" (
+  rows: [(i8, u8, u8, u8); 2],
+  limits: Tolerances,
+  angle: beam.FieldAngle,
+) {
+  design = samples.wild(rows)
+  goal = Goal { max_blur: 1.0, min_light_percent: 0 }
+  plan = Plan.of(design, Beam.new(design, 12, [angle]), [limits, limits], 1, goal) else return
+  ranking = ranked(plan)
+  expect ranking.all(entry => entry.blur_growth.is_finite())
+  expect ranking[0].ruins_lens or not ranking[1].ruins_lens
 }

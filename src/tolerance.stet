@@ -29,6 +29,28 @@ pub data Errors {
   tilt_y: F64 = 0.0,
 }
 
+pub spec fn Tolerances.limit(self, flaw: Flaw) -> F64 {
+  match flaw {
+    :curvature => @curvature
+    :gap => @gap
+    :index => @index
+    :decenter_x | :decenter_y => @decenter
+    :tilt_x | :tilt_y => @tilt
+  }
+}
+
+pub spec fn Errors.amount(self, flaw: Flaw) -> F64 {
+  match flaw {
+    :curvature => @curvature
+    :gap => @gap
+    :index => @index
+    :decenter_x => @decenter_x
+    :decenter_y => @decenter_y
+    :tilt_x => @tilt_x
+    :tilt_y => @tilt_y
+  }
+}
+
 // `share` says how much of its tolerance each flaw uses, from -1 to 1.
 pub fn Tolerances.errors(self, share: fn(Flaw) -> F64) -> Errors {
   Errors {
@@ -40,6 +62,24 @@ pub fn Tolerances.errors(self, share: fn(Flaw) -> F64) -> Errors {
     tilt_x: @tilt * share(:tilt_x),
     tilt_y: @tilt * share(:tilt_y),
   }
+}
+
+// Returns each surface's errors in a lens that is perfect but for one flaw of one surface.
+pub fn one_error(tolerances: [Tolerances], surface: Int, flaw: Flaw, share: F64) -> List<Errors> {
+  claim result.size == tolerances.size
+  claim every i, errors in result {
+    every each: Flaw {
+      if i == surface and each == flaw {
+        identical(errors.amount(each), tolerances[i].limit(each) * share)
+      } else {
+        errors.amount(each) == 0.0
+      }
+    }
+  }
+
+  var errors = List.filled(tolerances.size, Errors {})
+  errors[surface] = tolerances[surface].errors(each => if each == flaw { share } else { 0.0 })
+  errors
 }
 
 // Returns each surface's errors in one trial. Every trial has a generator of its own, so it doesn't
