@@ -21,6 +21,8 @@ pub fn run(edit session: Session, id: Int, call: Call) -> List<Response> {
     identical(session.jobs.get(number), job) or (call is :cancel(target) and target.study == number)
   }
 
+  claim session.has_altered_no_study_since(old session)
+
   // No call loses a design, except a release that names it.
   claim every handle, design in (old session).designs {
     identical(session.designs.get(handle), design)

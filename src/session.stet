@@ -29,6 +29,14 @@ pub type Session {
   claim @jobs.size <= max_studies
   claim every number, job in @jobs { number <= @last_study and not job.study.is_finished() }
 
+// Whether each study is either newer than `earlier`, or just as it was then. So none has changed,
+// and none that had ended has come back.
+pub spec fn Session.has_altered_no_study_since(self, earlier: Session) -> Bool {
+  @last_study >= earlier.last_study and every number, job in @jobs {
+    number > earlier.last_study or identical(earlier.jobs.get(number), job)
+  }
+}
+
 pub fn Session.new() -> Session { Session {} }
 
 // Returns the design's handle, which is higher than any that came before it.
@@ -115,12 +123,15 @@ pub fn Session.next_turn(edit self) -> (Int, Job)? {
 // Takes a study back after a batch, and returns what its caller should be told. The study may have
 // been canceled while the batch ran, and then the batch is dropped.
 pub fn Session.end_turn(edit self, number: Int, take study: Study) -> Reply? {
+  proved require if @jobs.get(number) is some(job) { study.continues(job.study) }
   claim if not (old @jobs).has(number) { result is none and identical(@jobs, old @jobs) }
   claim every other: Int {
     other == number or identical(@jobs.get(other), (old @jobs).get(other))
   }
 
-  claim if @jobs.get(number) is some(job) { identical(job.study, study) }
+  claim if @jobs.get(number) is some(job) {
+    identical(job.study, study) and job.call_id == (old @jobs).get(number)?.call_id
+  }
 
   // A study never ends without its last report, and a report is never another study's.
   claim (result is some(:finished(_))) == ((old @jobs).has(number) and not @jobs.has(number))
@@ -129,6 +140,11 @@ pub fn Session.end_turn(edit self, number: Int, take study: Study) -> Reply? {
     identical(report, study.report())
   }
 
+  // News is told when it's due, and at no other time.
+  claim (result is some(:progress(_)))
+    == (@jobs.has(number) and study.tried > 0 and study.tried % study.report_every == 0)
+  claim (result is some(:ranking(_)))
+    == (@jobs.has(number) and study.tried == 0 and study.survey.is_complete(study.plan.value))
   claim if result is some(:ranking(ranking)) {
     identical(ranking.surfaces, study.survey.ranking(study.plan.value))
   }

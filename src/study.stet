@@ -35,6 +35,7 @@ pub spec fn rays_per_trial(plan: Plan) -> Int { plan.beam.points.size * plan.bea
 
 pub fn Study.new(take plan: Plan, trials: TrialCount, report_every: TrialCount) -> Study {
   claim identical(result.plan.value, plan) and result.trials == trials and result.tried == 0
+  claim result.report_every == report_every and result.survey.growths.is_empty()
 
   Study { plan: Frozen.of(plan), trials, report_every, survey: Survey.new() }
 }
@@ -46,15 +47,32 @@ pub fn Study.is_ranking_due(self) -> Bool { @tried == 0 and @survey.is_complete(
 // Reports come after set numbers of trials, and not at set times, so that they too repeat exactly.
 pub fn Study.is_report_due(self) -> Bool { @tried > 0 and @tried % @report_every == 0 }
 
+// Whether this is the same study as `earlier`, further on, with no news passed over in between.
+pub spec fn Study.continues(self, earlier: Study) -> Bool {
+  is_same = identical(@plan, earlier.plan)
+    and @trials == earlier.trials
+    and @report_every == earlier.report_every
+  is_further = if earlier.survey.is_complete(earlier.plan.value) {
+    @tried > earlier.tried
+      and every between in earlier.tried + 1..@tried { between % @report_every != 0 }
+  } else {
+    @tried == 0 and @survey.growths.size > earlier.survey.growths.size
+  }
+
+  is_same and is_further
+}
+
 // Returns the study as it is after one more batch. The batch ends where there is something to tell
 // the caller, or once it has done `work`, which counts each ray once for each surface.
 pub fn Study.advanced(take self, work: Int) -> Study {
   require not @is_finished()
-  claim identical(result.plan, old @plan) and result.trials == old @trials
-  claim if (old @survey).is_complete(old @plan.value) { result.tried > old @tried }
+  claim result.continues(old self)
 
   var lenses = 0
   loop {
+    invariant identical(self, old self)
+      or (@continues(old self) and not @is_ranking_due() and not @is_report_due())
+
     if @survey.is_complete(@plan.value) {
       @run_next_trial()
       lenses += 1

@@ -47,12 +47,22 @@ fn serve(edit connection: listener.Connection) {
   }
 }
 
+fn run_batch(study: Study) -> Study {
+  claim if succeeds { result.continues(study) }
+
+  calls.compute(() => study.advanced(work_per_batch))
+}
+
 fn end_turn(
   edit connection: listener.Connection,
   edit session: Session,
   number: Int,
   take job: Job,
 ) {
+  proved require if session.jobs.get(number) is some(held) {
+    job.call_id == held.call_id and job.study.continues(held.study)
+  }
+
   reply = session.end_turn(number, take job.study) else return
   connection.send(Response(job.call_id, reply).line())
 }
@@ -64,7 +74,7 @@ fn finish_studies(edit connection: listener.Connection, edit session: Session) {
   while session.next_turn() is some((number, job)) {
     connection.flush()
     connection.mark_idle()
-    study = calls.compute(() => job.study.advanced(work_per_batch))
+    study = run_batch(job.study)
     end_turn(edit connection, edit session, number, Job { ..job, study })
     if Clock.monotonic() - last_heartbeat >= 1s {
       connection.send(Response(none, :working).line())
@@ -93,6 +103,9 @@ fn answer_during_batch(
   study: Study,
   ended: tasks.Notify,
 ) -> (Input, Study) {
+  claim if succeeds { result.1.continues(study) }
+  claim session.has_altered_no_study_since(old session)
+
   with Batch = BatchState { ended } {
     tasks.all(
       () => {
@@ -112,7 +125,7 @@ fn answer_during_batch(
         Input.open
       },
       () => {
-        advanced = calls.compute(() => study.advanced(work_per_batch))
+        advanced = run_batch(study)
         Batch.end()
         advanced
       },
@@ -121,6 +134,8 @@ fn answer_during_batch(
 }
 
 fn answer(edit connection: listener.Connection, edit session: Session, line: [u8]) {
+  claim session.has_altered_no_study_since(old session)
+
   id = protocol.read_id(line) else fail NotACall {}
   responses = {
     call = protocol.read_call(line)
