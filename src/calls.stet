@@ -4,8 +4,9 @@ import server/config
 import server/listener
 import ./beam { Beam }
 import ./design { Design }
+import ./lens { Lens }
 import ./paraxial
-import ./protocol { Call, OnDesign, Refusal, Reply, Response, Started, StudyCall }
+import ./protocol { Call, Code, OnDesign, Refusal, Reply, Response, Started, StudyCall }
 import ./session { Job, Session }
 import ./spot
 import ./study { Study }
@@ -28,6 +29,23 @@ pub fn run(edit session: Session, id: Int, call: Call) -> List<Response> {
     identical(session.designs.get(handle), design)
       or (call is :release(target) and target.design == handle)
   }
+
+  // A call gets its own answer, under its own id.
+  claim if succeeds {
+    result.size == (if call is :cancel(_) { 2 } else { 1 })
+      and result.last() is some(response)
+      and response.id == id
+      and is_answer(response.reply.value, id, call, old session, session)
+  }
+
+  claim if succeeds and call is :cancel(target) {
+    (old session).jobs.get(target.study) is some(job)
+      and identical(result.first(), Response(job.call_id, :stopped(job.study.report())))
+  }
+
+  // A call is only refused for the reason that it's given, and then it changes nothing.
+  claim if fails Refusal { code, .. } { is_reason(code, call, old session) }
+  claim if fails { identical(session, old session) }
 
   var responses = List<Response>()
   reply: Reply = match call {
@@ -52,7 +70,8 @@ pub fn run(edit session: Session, id: Int, call: Call) -> List<Response> {
     }
     :study(asked) => {
       check_memory()
-      study = prepare_study(session.design(asked.design), asked)
+      design = session.design(asked.design)
+      study = compute(() => prepare_study(design, asked))
       nominal_blur = study.plan.nominal_blur
       :started(Started { study: session.start(Job { call_id: id, study }), nominal_blur })
     }
@@ -68,16 +87,21 @@ pub fn run(edit session: Session, id: Int, call: Call) -> List<Response> {
 }
 
 fn prepare_study(design: Design, asked: StudyCall) -> Study {
+  claim if succeeds { is_as_asked(result, design, asked) }
+  claim if fails Refusal { code, .. } { is_fault_in(code, design, asked) }
+
   tolerances = tolerances_by_surface(asked.tolerances, design.surfaces.size)
   goal = Goal { max_blur: asked.max_blur, min_light_percent: asked.min_light_percent }
-  plan = compute(() => {
-    Plan.of(design, Beam.new(design, asked.rays, asked.angles), tolerances, asked.seed, goal)
-  }) else fail Refusal { code: :no_focus, message: "the design has no best focus for these angles" }
+  plan = Plan.of(design, Beam.new(design, asked.rays, asked.angles), tolerances, asked.seed, goal)
+    else fail Refusal { code: :no_focus, message: "the design has no best focus for these angles" }
 
   Study.new(plan, asked.trials, asked.report_every else asked.trials.ceil_div(default_reports))
 }
 
 fn tolerances_by_surface(given: [Tolerances], surfaces: Size) -> List<Tolerances> fails Refusal {
+  claim succeeds == (given.size == 1 or given.size == surfaces)
+  claim if succeeds { result.size == surfaces and are_as_given(result, given) }
+
   if given.size == surfaces { return copy given }
   [shared] = given else fail Refusal {
     code: :bad_call,
@@ -95,7 +119,86 @@ fn check_memory() fails Refusal {
 
 // Traces rays on a helper thread, so that other calls aren't kept waiting. It only fails if the
 // connection is being ended.
-pub fn compute<R: Copy + Owned>(work: pure fn() -> R) -> R fails listener.EndReason {
+pub fn compute<R: Copy + Owned, E: Copy>(work: pure fn() -> R fails E) -> R
+    fails E | listener.EndReason {
+  claim if succeeds { identical(result, work()) }
+
   cores.compute(work)
     else fail if listener.is_draining() { listener.EndReason.draining } else { :aborted }
+}
+
+// Whether a reply answers this call, and the session has changed as the reply says.
+spec fn is_answer(reply: Reply, id: Int, call: Call, before: Session, after: Session) -> Bool {
+  match call {
+    :create(design) => reply is :created(made)
+      and made.design > before.last_handle
+      and identical(after.designs.get(made.design), design)
+    :release(target) => reply == :released(target)
+      and before.designs.has(target.design)
+      and not after.designs.has(target.design)
+    :focus(target) => before.designs.get(target.design) is some(design) and match reply {
+      :focus(focus) => identical(paraxial.focus(design), focus)
+      :afocal => paraxial.focus(design) is none
+      else => false
+    }
+    :blur(asked) => before.designs.get(asked.design) is some(design)
+      and reply is :blur(found)
+      and identical(found, spot.measure(design, Beam.new(design, asked.rays, asked.angles)))
+    :study(asked) => before.designs.get(asked.design) is some(design)
+      and reply is :started(started)
+      and started.study > before.last_study
+      and after.jobs.get(started.study) is some(job)
+      and after.jobs.size == before.jobs.size + 1
+      and job.call_id == id
+      and is_as_asked(job.study, design, asked)
+      and identical(started.nominal_blur, job.study.plan.nominal_blur)
+    :cancel(target) => reply == :canceled(target) and not after.jobs.has(target.study)
+  }
+}
+
+// Whether a call deserves this refusal. A proof can't see whether memory is really short.
+spec fn is_reason(code: Code, call: Call, session: Session) -> Bool {
+  match call {
+    :create(_) =>
+      code == :server_full or (code == :too_many_designs and session.designs.size == 256)
+    :release(target) | :focus(target) =>
+      code == :no_such_design and not session.designs.has(target.design)
+    :blur(asked) => code == :no_such_design and not session.designs.has(asked.design)
+    :study(asked) => {
+      if code == :server_full { return true }
+      design = session.designs.get(asked.design) else return code == :no_such_design
+      (code == :too_many_studies and session.jobs.size == 16) or is_fault_in(code, design, asked)
+    }
+    :cancel(target) => code == :no_such_study and not session.jobs.has(target.study)
+  }
+}
+
+// Whether a study has every setting that its call asked for, and hasn't begun.
+spec fn is_as_asked(study: Study, design: Design, asked: StudyCall) -> Bool {
+  plan = study.plan.value
+  identical(plan.design, design)
+    and identical(plan.beam, Beam.new(design, asked.rays, asked.angles))
+    and plan.seed == asked.seed
+    and are_as_given(plan.tolerances, asked.tolerances)
+    and identical(plan.goal.max_blur, asked.max_blur)
+    and plan.goal.min_light_percent == asked.min_light_percent
+    and study.trials == asked.trials
+    and study.report_every == (asked.report_every else ((asked.trials + 9) / 10))
+    and study.tried == 0
+    and study.survey.growths.is_empty()
+}
+
+spec fn are_as_given(by_surface: [Tolerances], given: [Tolerances]) -> Bool {
+  every i, limits in by_surface {
+    identical(given.get(if given.size == 1 { 0 } else { i }), limits)
+  }
+}
+
+spec fn is_fault_in(code: Code, design: Design, asked: StudyCall) -> Bool {
+  match code {
+    :bad_call => asked.tolerances.size != 1 and asked.tolerances.size != design.surfaces.size
+    :no_focus =>
+      trial.least_blur(Beam.new(design, asked.rays, asked.angles), Lens.new(design)) is none
+    else => false
+  }
 }

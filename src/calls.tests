@@ -1,0 +1,56 @@
+import ./samples
+
+fn run_line(edit session: Session, line: Str) -> List<Text> {
+  id = protocol.read_id(line) else panic("there is no id")
+  run(edit session, id, protocol.read_call(line)).map(response => response.line())
+}
+
+// Returns a session with one study, of its second design.
+fn studying(settings: Str) -> Session {
+  var session = Session.new()
+  for design in [samples.triplet(), samples.singlet()] { _ = session.create(design) }
+  _ = run_line(edit session, `{"id":5,"call":"study","design":2,` + settings + "}")
+  session
+}
+
+const fewest_settings = `"seed":1,"trials":21,"max_blur":1,"tolerances":[{"gap":2}]`
+
+test "each setting on a study's line reaches the study" {
+  seed = each(Int.min_value(), -1, (1 << 53) + 1, Int.max_value())
+  session = studying(
+    `"seed":`
+      + "{seed}"
+      + `,"trials":50,"report_every":7,"rays":9,"angles":[2,-1],"max_blur":0.25,`
+      + `"min_light_percent":33,"tolerances":`
+      + `[{"curvature":0.001,"gap":0.2,"index":0.03},{"decenter":0.4,"tilt":5}]`
+  )
+
+  study = session.jobs[1].study
+  expect study.trials == 50 and study.report_every == 7 and study.plan.seed == seed
+  expect study.plan.design == samples.singlet()
+  expect study.plan.beam == Beam.new(samples.singlet(), 9, [2.0, -1.0])
+  expect study.plan.goal == Goal { max_blur: 0.25, min_light_percent: 33 }
+  expect study.plan.tolerances == [
+    Tolerances { curvature: 0.001, gap: 0.2, index: 0.03 },
+    Tolerances { decenter: 0.4, tilt: 5.0 },
+  ]
+}
+
+test "a study has the defaults that README.md gives" {
+  session = studying(fewest_settings)
+  study = session.jobs[1].study
+  expect study.report_every == 3 and study.plan.goal.min_light_percent == 90
+  expect study.plan.beam == Beam.new(samples.singlet(), 256, [0.0])
+  expect study.plan.tolerances
+    == List.filled(2, Tolerances { curvature: 0.0, gap: 2.0, index: 0.0, decenter: 0.0, tilt: 0.0 })
+}
+
+test "a study that is canceled before its first trial has no share that passed" {
+  var session = studying(fewest_settings)
+  expect run_line(edit session, `{"id":6,"call":"cancel","study":1}`) == [
+    `{"type":"stopped","id":5,"tried":0,"passed":0,"too_blurred":0,"too_dark":0,`
+      + `"rays":{"launched":0,"arrived":0,"blocked":0,"reflected":0}}`
+      + "\n",
+    `{"type":"canceled","id":6,"study":1}` + "\n",
+  ]
+}
