@@ -14,6 +14,11 @@ pub data Beam { points: List<Vector>, directions: List<Vector> }
 // Returns a beam that fills the design's first opening evenly.
 pub fn Beam.new(design: Design, rays: RaysPerAngle, angles: FieldAngles) -> Beam {
   claim result.size() == rays * angles.size
+  claim result.points.size == rays and result.directions.size == angles.size
+  claim every i, degrees in angles {
+    slant = degrees.to_radians()
+    identical(result.directions[i], Vector { x: 0.0, y: slant.sin(), z: slant.cos() })
+  }
 
   // The points lie on the disc that the first surface's rim encloses, like a sunflower's seeds.
   first = design.surfaces[0]

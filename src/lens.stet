@@ -27,9 +27,17 @@ pub fn Lens.new(design: Design) -> Lens {
 
 pub fn Lens.with_errors(design: Design, errors: [Errors]) -> Lens {
   require errors.size == design.surfaces.size
+  claim result.faces.size == design.surfaces.size
+  claim every i, face in result.faces { face.is_made_from(design, errors, i) }
+  claim identical(result.last_vertex, vertex_z(design, errors, design.surfaces.size - 1))
 
   var faces = List<Face>(), z = 0.0, gap = 0.0, index_before = air
   for i, surface in design.surfaces {
+    invariant identical(z, vertex_z(design, errors, i - 1))
+    invariant identical(z + gap, vertex_z(design, errors, i))
+    invariant identical(index_before, index_after(design, errors, i - 1))
+    invariant faces.size == i and every at, face in faces { face.is_made_from(design, errors, at) }
+
     error = errors[i]
     z += gap
     index = if surface.index == air { air } else { surface.index + error.index }
@@ -47,6 +55,34 @@ pub fn Lens.with_errors(design: Design, errors: [Errors]) -> Lens {
   }
 
   Lens { faces, last_vertex: z }
+}
+
+// Whether a face is the design's surface at this position, with that surface's own errors.
+spec fn Face.is_made_from(self, design: Design, errors: [Errors], at: Int) -> Bool {
+  surface = design.surfaces.get(at) else return false
+  error = errors.get(at) else return false
+  lean = Vector { x: error.tilt_x.to_radians().tan(), y: error.tilt_y.to_radians().tan(), z: 1.0 }
+  z = vertex_z(design, errors, at)
+  identical(@vertex, Vector { x: error.decenter_x, y: error.decenter_y, z })
+    and identical(@axis, lean.normalized())
+    and identical(@curvature, surface.curvature + error.curvature)
+    and identical(@opening, surface.opening)
+    and identical(
+      @index_ratio,
+      index_after(design, errors, at - 1) / index_after(design, errors, at),
+    )
+}
+
+// A gap's error moves all the later surfaces.
+spec fn vertex_z(design: Design, errors: [Errors], at: Int) -> F64 {
+  if not (0 < at <= min(design.surfaces.size, errors.size)) { return 0.0 }
+  vertex_z(design, errors, at - 1) + (design.surfaces[at - 1].gap + errors[at - 1].gap)
+}
+
+// Light starts in air, and air has no error.
+spec fn index_after(design: Design, errors: [Errors], at: Int) -> F64 {
+  listed = design.surfaces.get(at)?.index else 1.0
+  if listed == 1.0 { 1.0 } else { listed + (errors.get(at)?.index else 0.0) }
 }
 
 pub fn Lens.trace(self, launched: Ray) -> Fate {

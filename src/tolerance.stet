@@ -1,4 +1,6 @@
 // How far a workshop may miss, and the errors that it makes.
+part proofs/tolerance
+
 import json { Json }
 import random
 
@@ -51,6 +53,10 @@ pub spec fn Errors.amount(self, flaw: Flaw) -> F64 {
   }
 }
 
+spec fn Errors.are_within(self, limits: Tolerances) -> Bool {
+  every flaw: Flaw { @amount(flaw).abs() <= limits.limit(flaw) }
+}
+
 // `share` says how much of its tolerance each flaw uses, from -1 to 1.
 pub fn Tolerances.errors(self, share: fn(Flaw) -> F64) -> Errors {
   Errors {
@@ -87,8 +93,19 @@ pub fn one_error(tolerances: [Tolerances], surface: Int, flaw: Flaw, share: F64)
 // leaves all the other errors as they were.
 pub fn draw(tolerances: [Tolerances], seed: Int, trial: Int) -> List<Errors> {
   claim result.size == tolerances.size
+  claim every i, errors in result { errors.are_within(tolerances[i]) }
 
   var rng = random.stream(seed, trial), drawn = List<Errors>()
-  for limits in tolerances { drawn.push(limits.errors(_ => 2.0 * rng.float() - 1.0)) }
+  for limits in tolerances { drawn.push(limits.random_errors(edit rng)) }
   drawn
+}
+
+fn Tolerances.random_errors(self, edit rng: random.Rng) -> Errors {
+  claim result.are_within(self)
+
+  @errors(flaw => {
+    share = 2.0 * rng.float() - 1.0
+    proof share_is_within(@limit(flaw), share)
+    share
+  })
 }
