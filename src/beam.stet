@@ -1,7 +1,7 @@
 // Launches rays from distant points of light, and counts what becomes of each.
 import math { pi }
 import ./design { Design }
-import ./lens { Lens, Ray }
+import ./lens { Fate, Lens, Ray }
 import ./vector { Vector }
 
 pub type RaysPerAngle = Int where 3 <= it <= 10_000, "must be 3 to 10000"
@@ -72,7 +72,7 @@ pub fn Beam.shine_through(self, lens: Lens) -> Light {
   claim result.rays.reflected == result.bundles.sum(bundle => bundle.rays.reflected)
   claim result.bundles.size == @directions.size
   claim every i, bundle in result.bundles {
-    bundle.rays == trace_bundle(lens, @points, @directions[i]).rays
+    identical(bundle, trace_bundle(lens, @points, @directions[i]))
   }
 
   var rays = RayCounts {}, bundles = List<Bundle>()
@@ -92,6 +92,10 @@ fn trace_bundle(lens: Lens, points: [Vector], direction: Vector) -> Bundle {
     == points.count(point => lens.trace(Ray { point, direction }) is :blocked)
   claim result.rays.reflected
     == points.count(point => lens.trace(Ray { point, direction }) is :reflected)
+  claim identical(result.arrivals, points.filter_map(point => arrival(lens.trace(Ray {
+    point,
+    direction,
+  }))))
 
   var arrivals = List<Ray>(), blocked = 0, reflected = 0
   for point in points {
@@ -104,4 +108,8 @@ fn trace_bundle(lens: Lens, points: [Vector], direction: Vector) -> Bundle {
 
   rays = RayCounts { launched: points.size, arrived: arrivals.size, blocked, reflected }
   Bundle { rays, arrivals }
+}
+
+spec fn arrival(fate: Fate) -> Ray? {
+  if fate is :arrived(ray) { ray } else { none }
 }

@@ -86,6 +86,9 @@ spec fn index_after(design: Design, errors: [Errors], at: Int) -> F64 {
 }
 
 pub fn Lens.trace(self, launched: Ray) -> Fate {
+  // A ray that is counted as arrived is on its way to the sensor.
+  claim if result is :arrived(leaving) and @faces.size > 0 { leaving.direction.z > 0.0 }
+
   var ray = launched
   for face in @faces {
     match face.cross(ray) {

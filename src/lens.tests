@@ -1,3 +1,4 @@
+import random
 import ./paraxial
 import ./samples
 
@@ -143,4 +144,70 @@ test "a sphere that is tilted about its center bends rays as before" {
   rolled = leaving_flawed(design, errors, ray_at(2.0, 3.0))
   wanted = leaving(design, ray_at(2.0, 3.0))
   expect rolled.point.is_near(wanted.point) and rolled.direction.is_near(wanted.direction)
+}
+
+fn Vector.cross(self, other: Vector) -> Vector {
+  Vector {
+    x: @y * other.z - @z * other.y,
+    y: @z * other.x - @x * other.z,
+    z: @x * other.y - @y * other.x,
+  }
+}
+
+fn Vector.length(self) -> F64 { @dot(self).sqrt() }
+
+// Crosses one sphere by school geometry: from its center, and with Snell's law in angles.
+fn by_geometry(face: Face, ray: Ray) -> Fate {
+  radius = 1.0 / face.curvature
+  center = face.vertex.plus(face.axis.times(radius))
+  to_center = center.minus(ray.point)
+  incidence = (to_center.cross(ray.direction).length() / radius.abs()).asin()
+  if incidence.is_nan() { return :blocked }
+
+  travel = to_center.dot(ray.direction) - radius * incidence.cos()
+  point = ray.point.plus(ray.direction.times(travel))
+  normal = center.minus(point).times(face.curvature)
+  from_axis = point.minus(center).cross(face.axis).length()
+  if normal.dot(face.axis) < 0.0 or from_axis > face.opening / 2.0 { return :blocked }
+
+  refraction = (face.index_ratio * incidence.sin()).asin()
+  if refraction.is_nan() { return :reflected }
+
+  sideways = normal.cross(ray.direction).cross(normal).normalized()
+  direction = normal.times(refraction.cos()).plus(sideways.times(refraction.sin()))
+  if direction.z > 0.0 { :arrived(Ray { point, direction }) } else { :blocked }
+}
+
+test "skew rays meet steep faces that are out of true as geometry says" {
+  var rng = random.new(1), arrived = 0, blocked = 0, reflected = 0
+  for _ in 0..5000 {
+    [vertex, lean, start, aim] = List.filled_by(4, _ => {
+      Vector { x: 2.0 * rng.float() - 1.0, y: 2.0 * rng.float() - 1.0, z: rng.float() }
+    }) else panic("expected four vectors")
+
+    face = Face {
+      vertex,
+      axis: Vector { ..lean, z: 5.0 }.normalized(),
+      curvature: (0.02 + 0.1 * rng.float()) * if rng.below(2) == 0 { -1.0 } else { 1.0 },
+      opening: 16.0,
+      index_ratio: 0.3 + 2.0 * rng.float(),
+    }
+
+    ray = Ray { point: start.times(8.0), direction: aim.normalized() }
+
+    (found, wanted) = (face.cross(ray), by_geometry(face, ray))
+    match wanted {
+      :arrived(_) => arrived += 1
+      :blocked => blocked += 1
+      :reflected => reflected += 1
+    }
+
+    if found is :arrived(bent) and wanted is :arrived(model) {
+      expect bent.point.is_near(model.point) and bent.direction.is_near(model.direction)
+    } else {
+      expect found == wanted
+    }
+  }
+
+  expect arrived > 500 and blocked > 500 and reflected > 500
 }

@@ -43,3 +43,29 @@ test "the most extreme design doesn't overflow" {
   found = focus_of(Design { surfaces })
   expect found.focal_length < 0.0 and found.back_focus.is_finite()
 }
+
+// Images a distant point through one surface after another, by Gauss's formula.
+test "any design follows Gauss's formula" (rows: [(i8, u8, u8, u8); 5]) {
+  design = samples.wild(rows)
+  var vergence = 0.0, shrinkage = 1.0, index = 1.0, gap = 0.0
+  for surface in design.surfaces {
+    narrowing = 1.0 - gap * vergence / index
+    if narrowing.abs() < 1e-4 { return }  // The formula fails for an image that lies on a surface.
+    shrinkage *= narrowing
+    vergence = vergence / narrowing + (surface.index - index) * surface.curvature
+    (index, gap) = (surface.index, surface.gap)
+  }
+
+  if focus(design) is some(found) {
+    expect (found.back_focus * vergence).is_near(index, 1e-6)
+    expect (found.focal_length * vergence * shrinkage).is_near(1.0, 1e-6)
+  } else {
+    expect (vergence * shrinkage).is_near(0.0, 1e-12)
+  }
+}
+
+test "a design is afocal once its focal length is over 10^12 mm" {
+  sign = each(-1.0, 1.0)
+  expect focus(samples.from_radii([(sign * 0.99e12, 1.0, 10.0, 2.0)])) is not none
+  expect focus(samples.from_radii([(sign * 1.01e12, 1.0, 10.0, 2.0)])) is none
+}
