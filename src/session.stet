@@ -28,6 +28,7 @@ pub type Session {
 
   claim @jobs.size <= max_studies
   claim every number, job in @jobs { number <= @last_study and not job.study.is_finished() }
+  claim every method except [next_turn] { @last_turn == old @last_turn }
 
 // Whether each study is either newer than `earlier`, or just as it was then. So none has changed,
 // and none that had ended has come back.
@@ -114,6 +115,17 @@ pub fn Session.cancel(edit self, number: Int) -> Job fails Refusal {
 pub fn Session.next_turn(edit self) -> (Int, Job)? {
   claim identical(@jobs, old @jobs) and (result is none) == @jobs.is_empty()
   claim if result is some((number, job)) { identical(@jobs.get(number), job) }
+
+  // No study is passed over: the turn goes to the next number, or else back to the lowest.
+  claim if result is some((number, _)) {
+    @last_turn == number and every other, _ in @jobs {
+      if other > old @last_turn {
+        old @last_turn < number <= other
+      } else {
+        number > old @last_turn or number <= other
+      }
+    }
+  }
 
   numbers = @jobs.keys()
   @last_turn = try numbers.min_by(number => (number <= @last_turn, number))
