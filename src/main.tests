@@ -3,6 +3,13 @@
 import json
 import tasks
 import server/scenarios { checkpoint, send_sigterm, wait, write_bytes }
+import ./beam { Beam }
+import ./design { Design }
+import ./paraxial
+import ./samples
+import ./spot
+import ./tolerance { Tolerances }
+import ./trial { Goal, Plan }
 
 fn with_server(scenario: fn()) {
   scenarios.run(main, settings: ["--listen", "127.0.0.1:8090"], scenario)
@@ -249,5 +256,127 @@ test "a study is refused if it couldn't mean anything" with scenarios {
     expect ask("a", study(5, 0)).contains("must be 1 to 10000000")
     expect ask("a", study(5, 10).replace("0.4", "-0.4")).contains("must be 0 to 100")
     expect ask("a", study(5, 10).replace("}]", "},\{},\{}]")).contains("each of the 2 surfaces")
+  })
+}
+
+type Few = Int where 1 <= it <= 3
+data StudyOrder { handle: Few, seed: Int, trials: Few, report_every: Few, is_front_sloppy: Bool }
+type Action = create(Few) | release(Few) | focus(Few) | blur(Few) | study(StudyOrder)
+type Actions = List<Action> where it.size <= 8
+
+fn design_of(strength: Few) -> Design {
+  samples.from_radii([(56.0 - 3.0 * F64(strength), 3.0, 10.0, 1.5), (0.0, 98.0, 10.0, 1.0)])
+}
+
+fn StudyOrder.tolerances(self) -> List<Tolerances> {
+  sloppy = Tolerances { curvature: 0.004, decenter: 0.5 }
+  if @is_front_sloppy { [sloppy, Tolerances {}] } else { [Tolerances {}, sloppy] }
+}
+
+fn Action.line(self, id: Int) -> Text {
+  fields = match self {
+    :create(strength) => "'create','surfaces':{json.encode(design_of(strength).surfaces)}"
+    :release(handle) => "'release','design':{handle}"
+    :focus(handle) => "'focus','design':{handle}"
+    :blur(handle) => "'blur','design':{handle},'rays':5,'angles':[1,0]"
+    :study(order) =>
+      "'study','design':{order.handle},'seed':{order.seed},'trials':{2 * order.trials},"
+        + "'report_every':{order.report_every},'rays':12,'max_blur':0.003,"
+        + "'tolerances':{json.encode(order.tolerances())}"
+  }
+
+  "\{'id':{id},'call':{fields}}".replace("'", `"`)
+}
+
+// Compares a study's replies with its trials, run one by one with no session or batches.
+fn expect_study(lines: [Text], design: Design, order: StudyOrder) {
+  goal = Goal { max_blur: 0.003, min_light_percent: 90 }
+  plan = Plan.of(design, Beam.new(design, 12, [0.0]), order.tolerances(), order.seed, goal)
+    else panic("there is no focus")
+  trials = List.filled_by(2 * order.trials, i => plan.run_trial(i))
+  stops = List
+    .filled_by(trials.size, i => i + 1)
+    .filter(tried => tried % order.report_every == 0 or tried == trials.size)
+
+  expect lines.map(kind).join(" ")
+    == "started ranking " + "progress ".repeat(stops.size - 1) + "finished"
+  expect json.parse(lines[0]).at("nominal_blur").float() == plan.nominal_blur
+  expect json.parse(lines[1]).at("surfaces").items().map(entry => entry.at("surface").int())
+    == if order.is_front_sloppy { [0, 1] } else { [1, 0] }
+
+  for i, tried in stops {
+    (line, so_far) = (lines[2 + i], trials[..tried])
+    expect number(line, "tried") == tried
+    for verdict in trial.Verdict.all {
+      expect number(line, verdict.name) == so_far.count(one => one.verdict == verdict)
+    }
+
+    rays = json.parse(line).at("rays")
+    expect rays.at("launched").int() == 12 * tried
+    expect rays.at("arrived").int() == so_far.sum(one => one.rays.arrived)
+    expect rays.at("blocked").int() == so_far.sum(one => one.rays.blocked)
+  }
+}
+
+// The model of a connection is a list of its designs, with none for one that was released.
+fn expect_replies(lines: [Text], actions: [Action]) {
+  var designs = List<Design?>()
+  for id, action in actions {
+    replies = replies_to(id, lines)
+    handle: Int = match action {
+      :create(strength) => {
+        designs.push(design_of(strength))
+        designs.size
+      }
+      :release(named) | :focus(named) | :blur(named) => named
+      :study(order) => order.handle
+    }
+
+    first = json.parse(replies[0])
+    held = if handle <= designs.size { designs[handle - 1] } else { none }
+    design = held else {
+      expect replies.size == 1 and first.at("code").text() == "no_such_design"
+      continue
+    }
+
+    match action {
+      :create(_) => expect replies.map(kind) == ["created"] and first.at("design").int() == handle
+      :release(_) => {
+        expect replies.map(kind) == ["released"] and first.at("design").int() == handle
+        designs[handle - 1] = none
+      }
+      :focus(_) => {
+        expect replies.map(kind) == ["focus"]
+        expect first.at("focal_length").float() == paraxial.focus(design)?.focal_length
+      }
+      :blur(_) => {
+        expect replies.map(kind) == ["blur"]
+        expect first.at("at_sensor").at("blur_by_angle").items().map(blur => blur.float())
+          == spot.measure(design, Beam.new(design, 5, [1.0, 0.0])).at_sensor?.blur_by_angle
+      }
+      :study(order) => expect_study(replies, design, order)
+    }
+  }
+
+  // Calls are first answered in order, and no reply has any other id.
+  expect Set.of(lines.map(line => number(line, "id"))).keys()
+    == List.filled_by(actions.size, id => id)
+}
+
+test "clients that call at once each agree with a plain model" (
+  clients: [(Few, StudyOrder, Actions); 2],
+) with scenarios {
+  scripts = clients.map(((strength, order, rest)) => {
+    opening: List<Action> = [:create(strength), :create(2), :study(order)]
+    opening + rest
+  })
+
+  with_server(() => {
+    seen = tasks.map_index(scripts.size, i => {
+      calls = List.filled_by(scripts[i].size, id => scripts[i][id].line(id))
+      send("client-{i}", calls.map(call => call[..]))
+    })
+
+    for i, lines in seen { expect_replies(lines, scripts[i]) }
   })
 }
