@@ -21,6 +21,8 @@ pub type Study {
   // The pass count depends on nothing but the plan and how many trials have been run.
   claim @passed == passes_among(@plan.value, @tried)
 
+  claim @too_dark == dark_among(@plan.value, @tried)
+  claim are_rays_of(@rays, @plan.value, @tried)
   claim @rays.adds_up() and @rays.launched == @tried * rays_per_trial(@plan.value)
 
   // The surfaces are ranked by this plan's own probes, and before its first trial.
@@ -29,6 +31,18 @@ pub type Study {
 
 pub spec fn passes_among(plan: Plan, tried: Int) -> Int {
   range_list(0, tried).count(number => plan.run_trial(number).verdict is :passed)
+}
+
+spec fn dark_among(plan: Plan, tried: Int) -> Int {
+  range_list(0, tried).count(number => plan.run_trial(number).verdict is :too_dark)
+}
+
+// Totals could add up with rays under the wrong fate, so this ties each to the trials' own.
+spec fn are_rays_of(rays: RayCounts, plan: Plan, tried: Int) -> Bool {
+  numbers = range_list(0, tried)
+  rays.arrived == numbers.sum(number => plan.run_trial(number).rays.arrived)
+    and rays.blocked == numbers.sum(number => plan.run_trial(number).rays.blocked)
+    and rays.reflected == numbers.sum(number => plan.run_trial(number).rays.reflected)
 }
 
 pub spec fn rays_per_trial(plan: Plan) -> Int { plan.beam.points.size * plan.beam.directions.size }
@@ -113,6 +127,8 @@ pub fn Study.report(self) -> Report {
   claim result.tried == @tried and result.passed == passes_among(@plan.value, result.tried)
   claim result.tried == result.passed + result.too_blurred + result.too_dark
   claim result.rays.adds_up() and result.rays.launched == result.tried * rays_per_trial(@plan.value)
+  claim result.too_dark == dark_among(@plan.value, @tried)
+  claim are_rays_of(result.rays, @plan.value, @tried)
 
   Report {
     tried: @tried,
