@@ -148,6 +148,15 @@ test "a silent client is only dropped if it has never made a handle" with scenar
   })
 }
 
+test "a line may come in pieces, but one that stalls for a minute is dropped" with scenarios {
+  with_server(() => {
+    _ = ask("a", create([front, back]))
+    _ = write_bytes("a", `{"id":3,"call":"focus",`, 50s)
+    expect kind(ask("a", `"design":1}`)) == "focus"
+    expect write_bytes("a", `{"id":3,"call":"focus",`, 70s).is_closed()
+  })
+}
+
 test "a shutdown doesn't wait for an idle client" with scenarios {
   with_server(() => {
     _ = ask("a", create([front, back]))
@@ -192,6 +201,16 @@ test "a study ranks the surfaces, and streams the share that pass" with scenario
 
     // Unless it's told otherwise, a study reports after each tenth.
     expect send("a", [study(6, 20)]).count(line => kind(line) == "progress") == 9
+  })
+}
+
+test "a ranking has the fields that README.md gives" with scenarios {
+  with_server(() => {
+    ruinous = study(5, 1).replace(`{"curvature":0.004,"decenter":0.4}`, `{},{"decenter":5}`)
+    expect send("a", [create([front, back]), ruinous])[2]
+      == `{"type":"ranking","id":5,"surfaces":[`
+        + `{"surface":1,"ruins_lens":true,"blur_growth":0,"worst_flaw":"decenter_x"},`
+        + `{"surface":0,"ruins_lens":false,"blur_growth":0,"worst_flaw":null}]}`
   })
 }
 

@@ -34,3 +34,10 @@ test "tightening one tolerance leaves the other errors alone" (seed: Int, trial:
   after = draw([Tolerances { ..loose, gap: 0.0 }, loose], seed, trial)
   expect after == [Errors { ..before[0], gap: 0.0 }, before[1]]
 }
+
+test "every bit of a seed, and of a trial's number, changes the errors" {
+  first = draw([loose], 0, 0)
+  expect draw([loose], Int.min_value(), 0) != first
+  for bit in 0..63 { expect draw([loose], 1 << bit, 0) != first }
+  for bit in 0..24 { expect draw([loose], 0, 1 << bit) != first }
+}
