@@ -33,10 +33,8 @@ pub fn Lens.with_errors(design: Design, errors: [Errors]) -> Lens {
 
   var faces = List<Face>(), z = 0.0, gap = 0.0, index_before = air
   for i, surface in design.surfaces {
-    invariant identical(z, vertex_z(design, errors, i - 1))
     invariant identical(z + gap, vertex_z(design, errors, i))
     invariant identical(index_before, index_after(design, errors, i - 1))
-    invariant faces.size == i and every at, face in faces { face.is_made_from(design, errors, at) }
 
     error = errors[i]
     z += gap

@@ -73,11 +73,7 @@ fn strays(bundle: Bundle, plane: F64) -> List<Stray> {
   proof same_sum(paths, path => path.y, bundle.arrivals, ray => path_of(ray, plane).y)
   proof same_sum(paths, path => path.dx, bundle.arrivals, ray => path_of(ray, plane).dx)
   proof same_sum(paths, path => path.dy, bundle.arrivals, ray => path_of(ray, plane).dy)
-  for done, edit path in paths {
-    invariant every i, ray in bundle.arrivals {
-      identical(paths[i], if i < done { stray_of(ray, bundle, plane) } else { path_of(ray, plane) })
-    }
-
+  for edit path in paths {
     path = Stray { x: path.x - x, y: path.y - y, dx: path.dx - dx, dy: path.dy - dy }
   }
 

@@ -34,5 +34,4 @@ proof fn same_totals(image: Image, f: fn(Stray) -> F64, g: fn(Stray) -> F64) {
     bundles,
     bundle => sharpness.total(bundle, image.plane, g),
   )
-  prove image.bundles.sum(each => each.size) == bundles.sum(bundle => bundle.arrivals.size)
 }

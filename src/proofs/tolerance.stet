@@ -5,11 +5,7 @@ proof fn share_is_within(limit: F64, share: F64) {
   claim (limit * share).abs() <= limit
 
   product_keeps_order(limit, -1.0, share)
-  product_keeps_order(limit, share, 1.0)
-  prove identical(limit * 1.0, limit)
   prove identical(limit * -1.0, -limit)
-  prove limit * share <= limit
-  prove -limit <= limit * share
 }
 
 proof fn product_keeps_order(factor: F64, low: F64, high: F64) {
