@@ -16,6 +16,8 @@
 5. A lens that is too blurred, too dark or can't be focused is never counted as passing.
 6. My quick calls are answered while studies run.
 7. The focal length and the blur are those that the laws of optics give.
+8. An answer is about the design that I named, and a study has the settings that I gave.
+9. A ranking never puts a surface ahead of one that needs more care.
 
 ## Other rules that a user would notice
 - A ray is blocked if it misses a surface, meets it outside its opening or on the far half of its

@@ -115,21 +115,49 @@ An `error` has a `code` and a `message`.
   integer `id`), `line_too_long`, `idle`, `shutting_down` and `server_full`.
 
 ## What's proved, and what's tested
-Proved, for every call that returns:
-- In a blur, a trial and a study's report, the arrived, blocked and reflected rays add up to those
-  launched, and that's the beam's size for each lens.
-- A report's pass count is the number of the trials so far that pass. That depends only on the
-  design, the seed and the study's settings, and not on batches or other calls.
+The proofs cover every call that returns. They don't rule out a panic, or say how long a call takes.
+
+Proved of calls:
+- A `focus` or a `blur` is about the design that its handle names, and a blur uses the number of rays
+  and the angles that were asked for. The answer to any call has that call's `id`.
+- A `study` starts one study, of that design, with the seed, beam, goal, trials and reports that were
+  asked for, and with each surface's own tolerances.
+- Once it has been read, a call is only refused for the reason that its code gives, and then it
+  changes nothing. That leaves out `server_full`, since a proof can't see the server's memory.
 - No call changes a running study, except a cancel that names it. So a release doesn't.
 - No call loses a design, except a release that names it, and a handle never comes to mean another.
-- A trial passes exactly when its lens keeps enough light at every angle, and has a best focus behind
-  it with no more than the blur allowed. Finding that focus and blur is only tested.
-- A ranking lists every surface once. Its order is only tested.
+
+Proved of rays and blur, given the path of each ray:
+- In a blur, a trial and a study's report, each ray is counted once, under its own fate. The counts
+  add up to those launched, and that's the beam's size for each lens.
+- A blur is the RMS distance of all the rays that arrive from the centers of their spots, as
+  src/sharpness.stet defines it in floating point. So it can't hide a wild ray: of n arrivals, none
+  misses by more than √n blurs, but for rounding.
+- The best focus is where the least-squares formula puts it, and is behind the lens. That no other
+  plane is sharper is only tested.
+
+Proved of studies:
+- Each error of an imagined lens is within its own surface's tolerance, and is made in that surface.
+- A trial passes exactly when its lens keeps enough light at every angle, and has a best focus with no
+  more than the blur allowed. It's too dark exactly when it lacks that light.
+- A report's counts are those of the trials so far. They depend only on the design, the seed and the
+  study's settings, and not on batches or other calls.
+- A connection's studies take turns in order. Each turn hands back the same study, further on,
+  whatever calls were answered meanwhile, and passes over no ranking or report that is due.
+- A ranking lists every surface once: those that ruin the lens first, then by `blur_growth`, with ties
+  in the design's order. Each entry comes from trying its own surface's errors alone, at both ends.
 
 Only tested:
-- The optics, against the lensmaker's equation, a trigonometric ray trace, third-order aberration
-  theory and exact cases such as a ball and a prism. So is the spread of the errors.
-- Reading calls, writing replies, and the loop that hands each batch back to its study. That includes
-  getting the same replies with many clients at once, and quick answers while studies run.
+- The path of a ray, the focal length, and that a beam fills its opening evenly. They're compared with
+  the lensmaker's equation, Gauss's formula, a trigonometric and a geometric ray trace, third-order
+  aberration theory, and exact cases such as a ball and a prism.
+- That a trial draws its errors from the whole seed and its own number, evenly and independently.
+- Reading calls, with their defaults, and writing and sending replies. That includes `share_passed`,
+  and the `id` on an error or on a study's later replies. The whole server is compared with a plain
+  model, with two clients at once.
+- Getting the same replies with many clients at once, and quick answers while studies run.
 
-The ranges of a call's numbers are checked as it's read.
+Checked as the server runs:
+- The ranges of a call's numbers, as it's read.
+- That the blur which an error adds is a number, before it's ranked. No known design fails this, and
+  one that did would end its connection.
