@@ -73,3 +73,11 @@ test "a lens is too dark if any one angle is, and just enough light will do" {
   light.bundles[angle].rays = RayCounts { launched: 40, arrived, blocked: 40 - arrived }
   expect (plan.inspect(lens, light) is :dark) == (arrived == 35)
 }
+
+test "a lens that has only moved sideways is as bright and as blurred as its design" {
+  design = samples.from_radii([(50.0, 150.0, 10.0, 1.5)])
+  blur = try_plan(design, Tolerances {}, within(1.0))?.nominal_blur else panic("there is no focus")
+  moved = Tolerances { decenter: each(0.5, 1.0) }
+  expect verdicts(design, moved, within(blur * 0.95)).count(verdict => verdict is :passed) == 0
+  expect verdicts(design, moved, within(blur * 1.05)).count(verdict => verdict is :passed) == 100
+}
