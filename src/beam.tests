@@ -1,4 +1,8 @@
+import arrays
+import ./design { Surface }
+import ./lens { Face }
 import ./samples
+import ./tolerance { Errors }
 
 fn counts(design: Design, rays: RaysPerAngle, angles: FieldAngles) -> RayCounts {
   Beam.new(design, rays, angles).shine_through(Lens.new(design)).rays
@@ -24,4 +28,76 @@ test "a hemisphere takes a beam as wide as itself" {
 test "the counts add up for any design" (rows: [(i8, u8, u8, u8); 5], angle: FieldAngle) {
   total = counts(samples.wild(rows), 20, [0.0, angle])
   expect total.launched == 40 and total.arrived + total.blocked + total.reflected == 40
+}
+
+// A place on a face, measured from its vertex, and how much light falls there.
+data Patch { place: Vector, light: F64 }
+
+fn Face.has(self, place: Vector) -> Bool {
+  sag = @axis.dot(place)
+  @curvature * sag <= 1.0 and (place.dot(place) - sag * sag).sqrt() <= @opening / 2.0
+}
+
+// Lights a face with no beam at all. It's cut into patches of equal area, and each takes light by
+// the cosine law, unless the face's own rim shades it.
+fn daylight(face: Face, direction: Vector) -> List<Patch> {
+  Vector { x, y, z } = face.axis
+  east = Vector { x: z, y: 0.0, z: -x }.normalized()
+  north = Vector { x: -x * y, y: 1.0 - y * y, z: -z * y }.normalized()
+  var patches = List<Patch>()
+  for i in 0..40_000 {
+    // A sphere has the same area as a plane within any straight distance of one of its points.
+    (u, v) = (F64(i % 200) - 99.5, F64(i / 200) - 99.5)
+    distance = (u * u + v * v).sqrt() * face.opening / 140.0
+    sag = face.curvature * distance * distance / 2.0
+    outward = east.times(u).plus(north.times(v)).normalized()
+    place = outward.times((distance * distance - sag * sag).sqrt()).plus(face.axis.times(sag))
+
+    light = face.axis.minus(place.times(face.curvature)).dot(direction)
+    is_shaded =
+      face.curvature < 0.0 and face.has(place.plus(direction.times(2.0 * light / face.curvature)))
+    if face.has(place) and light > 0.0 and not is_shaded { patches.push(Patch { place, light }) }
+  }
+
+  patches
+}
+
+// Returns where the light falls on average in x and y, and how widely it's spread in each.
+fn footprint(patches: [Patch]) -> List<F64> {
+  total = patches.sum(patch => patch.light)
+  x = patches.sum(patch => patch.light * patch.place.x) / total
+  y = patches.sum(patch => patch.light * patch.place.y) / total
+  width = (patches.sum(patch => patch.light * (patch.place.x - x).powi(2)) / total).sqrt()
+  height = (patches.sum(patch => patch.light * (patch.place.y - y).powi(2)) / total).sqrt()
+  [x, y, width, height]
+}
+
+// Air bends no ray, and loses none that meets this surface.
+fn expect_daylight(curvature: F64, errors: Errors, angle: FieldAngle) {
+  design = Design { surfaces: [Surface { curvature, gap: 1.0, opening: 10.0, index: 1.0 }] }
+  lens = Lens.with_errors(design, [errors])
+  beam = Beam.new(design, 4000, [angle])
+  lit = beam.shine_through(lens).bundles[0].arrivals.map(ray => {
+    Patch { place: ray.point.minus(lens.faces[0].vertex), light: 1.0 }
+  })
+
+  wanted = footprint(daylight(lens.faces[0], beam.directions[0]))
+  for i, found in footprint(lit) { expect found.is_near(wanted[i], 0.03) }
+}
+
+test "a beam lights the first surface as a distant light would, however it's made" (
+  bend: i8,
+  slant: i8,
+  misses: [i8; 5],
+) {
+  [curvature, x, y, tilt_x, tilt_y] = arrays.map(misses, miss => F64(miss) / 128.0)
+  errors = Errors {
+    curvature: 0.04 * curvature,
+    decenter_x: 12.0 * x,
+    decenter_y: 12.0 * y,
+    tilt_x: 10.0 * tilt_x,
+    tilt_y: 10.0 * tilt_y,
+  }
+
+  expect_daylight(F64(bend) / 2000.0, errors, F64(slant) / 3.2)
 }
