@@ -24,7 +24,8 @@
   sphere, or is bent away from the sensor. The sensor has no edge. Only total reflection counts.
 - Rays meet the surfaces in the order listed, even where two surfaces cross or an error makes a gap
   negative. Nothing checks that a design's glass could be ground.
-- The beam is the same in every trial, so a first surface that is out of place blocks some of it.
+- Each imagined lens gets a beam that fills its own first opening. Its light is the share of that
+  beam which arrives, though a tilt makes the opening look a little larger or smaller.
 - Each surface's errors are independent, even for the two sides of one glass. A gap's error moves all
   the later surfaces. An index of exactly 1 is air, and has no error.
 - With the same seed, a longer study begins with a shorter one's trials, and changing one tolerance

@@ -1,18 +1,21 @@
 // Launches rays from distant points of light, and counts what becomes of each.
 import math { pi }
 import ./design { Design }
-import ./lens { Fate, Lens, Ray }
+import ./lens { Face, Fate, Lens, Ray }
+import ./outline { Outline }
 import ./vector { Vector }
 
 pub type RaysPerAngle = Int where 3 <= it <= 10_000, "must be 3 to 10000"
 pub type FieldAngle = F64 where -89.0 <= it <= 89.0, "must be -89 to 89"  // degrees from the axis
 pub type FieldAngles = List<FieldAngle> where 1 <= it.size <= 8, "must have 1 to 8 angles"
 
-// One ray goes through each point in each direction.
-pub data Beam { points: List<Vector>, directions: List<Vector> }
+// A ray's place across its beam, in a disc of radius 1.
+pub data Point { x: F64, y: F64 }
 
-// Returns a beam that fills the design's first opening evenly.
-pub fn Beam.new(design: Design, rays: RaysPerAngle, angles: FieldAngles) -> Beam {
+// One ray goes through each point in each direction.
+pub data Beam { points: List<Point>, directions: List<Vector> }
+
+pub fn Beam.new(_design: Design, rays: RaysPerAngle, angles: FieldAngles) -> Beam {
   claim result.size() == rays * angles.size
   claim result.points.size == rays and result.directions.size == angles.size
   claim every i, degrees in angles {
@@ -20,16 +23,12 @@ pub fn Beam.new(design: Design, rays: RaysPerAngle, angles: FieldAngles) -> Beam
     identical(result.directions[i], Vector { x: 0.0, y: slant.sin(), z: slant.cos() })
   }
 
-  // The points lie on the disc that the first surface's rim encloses, like a sunflower's seeds.
-  first = design.surfaces[0]
-  radius = first.opening / 2.0
-  rim_sine = first.curvature * radius
-  rim_z = rim_sine * radius / (1.0 + (1.0 - rim_sine * rim_sine).sqrt())
+  // The points are spread evenly, like a sunflower's seeds.
   golden_angle = pi * (3.0 - F64(5).sqrt())
   points = List.filled_by(rays, i => {
-    distance = radius * ((F64(i) + 0.5) / F64(rays)).sqrt()
+    distance = ((F64(i) + 0.5) / F64(rays)).sqrt()
     turn = F64(i) * golden_angle
-    Vector { x: distance * turn.cos(), y: distance * turn.sin(), z: rim_z }
+    Point { x: distance * turn.cos(), y: distance * turn.sin() }
   })
 
   directions = angles.map(degrees => {
@@ -40,6 +39,15 @@ pub fn Beam.new(design: Design, rays: RaysPerAngle, angles: FieldAngles) -> Beam
 }
 
 pub fn Beam.size(self) -> Int { @points.size * @directions.size }
+
+// Returns a point on each ray from one direction. A distant light fills an opening wherever it is,
+// so the rays are spread over the first face as it was made, and not as it was designed.
+fn Beam.aimed_at(self, face: Face, direction: Vector) -> List<Vector> {
+  claim result.size == @points.size
+
+  Outline { center, wide, tall } = Outline.of(face, direction)
+  @points.map(point => center.plus(wide.times(point.x)).plus(tall.times(point.y)))
+}
 
 pub data RayCounts { launched: Int = 0, arrived: Int = 0, blocked: Int = 0, reflected: Int = 0 }
 
@@ -72,12 +80,12 @@ pub fn Beam.shine_through(self, lens: Lens) -> Light {
   claim result.rays.reflected == result.bundles.sum(bundle => bundle.rays.reflected)
   claim result.bundles.size == @directions.size
   claim every i, bundle in result.bundles {
-    identical(bundle, trace_bundle(lens, @points, @directions[i]))
+    identical(bundle, trace_bundle(lens, @aimed_at(lens.faces[0], @directions[i]), @directions[i]))
   }
 
   var rays = RayCounts {}, bundles = List<Bundle>()
   for direction in @directions {
-    bundle = trace_bundle(lens, @points, direction)
+    bundle = trace_bundle(lens, @aimed_at(lens.faces[0], direction), direction)
     rays = rays.plus(bundle.rays)
     bundles.push(bundle)
   }
