@@ -1,6 +1,6 @@
 // Designs that several modules' tests use.
 import ./beam { Beam }
-import ./design { Design, Surface }
+import ./design { Design, Diameter, Surface }
 import ./tolerance { Tolerances }
 import ./trial { Goal, Plan }
 
@@ -48,4 +48,18 @@ pub fn plan(seed: Int, design: Design = singlet()) -> Plan {
   goal = Goal { max_blur: 0.003, min_light_percent: 90 }
   Plan.of(design, Beam.new(design, 12, [0.0]), tolerances, seed, goal)
     else panic("there is no focus")
+}
+
+// The triplet with an iris of this width as its surface 4. At 2.4 mm, that's about f/16.
+pub fn stopped_down(iris: Diameter) -> Design {
+  var surfaces = triplet().surfaces
+  surfaces.insert(4, Surface {
+    curvature: 0.0,
+    gap: surfaces[3].gap - 1.0,
+    opening: iris,
+    index: 1.0,
+  })
+
+  surfaces[3].gap = 1.0
+  Design { surfaces }
 }

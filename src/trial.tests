@@ -81,3 +81,14 @@ test "a lens that has only moved sideways is as bright and as blurred as its des
   expect verdicts(design, moved, within(blur * 0.95)).count(verdict => verdict is :passed) == 0
   expect verdicts(design, moved, within(blur * 1.05)).count(verdict => verdict is :passed) == 100
 }
+
+test "an iris that is a little off center doesn't make a lens too dark" {
+  design = samples.stopped_down(2.4)
+  tolerances = List.filled_by(7, i => Tolerances { decenter: if i == 4 { 0.05 } else { 0.0 } })
+  plan = Plan.of(design, Beam.new(design, 256, [0.0, 14.0, 20.0]), tolerances, 1, within(1.0))
+    else panic("there is no focus")
+  expect List
+      .filled_by(100, number => plan.run_trial(number))
+      .count(one => one.verdict is :too_dark)
+    == 0
+}
