@@ -101,3 +101,25 @@ test "a beam lights the first surface as a distant light would, however it's mad
 
   expect_daylight(F64(bend) / 2000.0, errors, F64(slant) / 3.2)
 }
+
+// The front surface is so weak that it has next to no aberration. But the stop is so far behind it
+// that it looks from 0.8 to 1.33 times its size.
+test "moving a lens's stop doesn't change how much light it lets through" (
+  bend: i8,
+  width: u8,
+  rays: u8,
+  move: (i8, i8),
+) {
+  opening = pi / 3.0 + F64(width) / 100.0  // With pi, no ray lies exactly on its edge.
+  design = Design {
+    surfaces: [
+      Surface { curvature: F64(bend) / 1.28e6, gap: 7500.0, opening: 10.0, index: 1.5 },
+      Surface { curvature: 0.0, gap: 1.0, opening, index: 1.5 },
+    ],
+  }
+
+  errors = Errors { decenter_x: F64(move.0) / 100.0, decenter_y: F64(move.1) / 100.0 }
+  beam = Beam.new(design, 100 + Int(rays), [0.0])
+  expect beam.shine_through(Lens.with_errors(design, [Errors {}, errors])).rays
+    == beam.shine_through(Lens.new(design)).rays
+}
