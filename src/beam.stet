@@ -1,8 +1,9 @@
 // Launches rays from distant points of light, and counts what becomes of each.
 import math { pi }
 import ./design { Design }
-import ./lens { Face, Fate, Lens, Ray }
-import ./outline { Outline }
+import ./lens { Fate, Lens, Ray }
+import ./outline { Outline, Rim }
+import ./paraxial { Stop }
 import ./vector { Vector }
 
 pub type RaysPerAngle = Int where 3 <= it <= 10_000, "must be 3 to 10000"
@@ -13,9 +14,15 @@ pub type FieldAngles = List<FieldAngle> where 1 <= it.size <= 8, "must have 1 to
 pub data Point { x: F64, y: F64 }
 
 // One ray goes through each point in each direction.
-pub data Beam { points: List<Point>, directions: List<Vector> }
+pub data Beam {
+  points: List<Point>,
+  directions: List<Vector>,
+  center: Vector,  // of the design's first rim
+  stop: Stop,
+}
 
-pub fn Beam.new(_design: Design, rays: RaysPerAngle, angles: FieldAngles) -> Beam {
+// Returns a beam for the design, and for any lens that is made from it.
+pub fn Beam.new(design: Design, rays: RaysPerAngle, angles: FieldAngles) -> Beam {
   claim result.size() == rays * angles.size
   claim result.points.size == rays and result.directions.size == angles.size
   claim every i, degrees in angles {
@@ -35,18 +42,30 @@ pub fn Beam.new(_design: Design, rays: RaysPerAngle, angles: FieldAngles) -> Bea
     Vector { x: 0.0, y: degrees.to_radians().sin(), z: degrees.to_radians().cos() }
   })
 
-  Beam { points, directions }
+  center = Rim.of(Lens.new(design).faces[0]).center
+  Beam { points, directions, center, stop: paraxial.stop(design) }
 }
 
 pub fn Beam.size(self) -> Int { @points.size * @directions.size }
 
 // Returns a point on each ray from one direction. A distant light fills an opening wherever it is,
 // so the rays are spread over the first face as it was made, and not as it was designed.
-fn Beam.aimed_at(self, face: Face, direction: Vector) -> List<Vector> {
+fn Beam.aimed_at(self, lens: Lens, direction: Vector) -> List<Vector> {
   claim result.size == @points.size
 
-  Outline { center, wide, tall } = Outline.of(face, direction)
-  @points.map(point => center.plus(wide.times(point.x)).plus(tall.times(point.y)))
+  Outline { center, wide, tall } = Outline.of(lens.faces[0], direction)
+
+  // The pattern moves with the stop, or chance would change how many rays get through a small one.
+  // Those that then lie outside the outline are mirrored into the part that has none.
+  stop = lens.faces[@stop.surface].vertex
+  slide = @center.plus(Vector { ..stop, z: 0.0 }.times(1.0 / @stop.scale)).minus(center)
+  shift = Point { x: slide.dot(wide) / wide.dot(wide), y: slide.dot(tall) / tall.dot(tall) }
+  @points.map(point => {
+    moved = Point { x: point.x + shift.x, y: point.y + shift.y }
+    is_inside = moved.x * moved.x + moved.y * moved.y < 1.0
+    Point { x, y } = if is_inside { moved } else { Point { x: -point.x, y: -point.y } }
+    center.plus(wide.times(x)).plus(tall.times(y))
+  })
 }
 
 pub data RayCounts { launched: Int = 0, arrived: Int = 0, blocked: Int = 0, reflected: Int = 0 }
@@ -80,12 +99,12 @@ pub fn Beam.shine_through(self, lens: Lens) -> Light {
   claim result.rays.reflected == result.bundles.sum(bundle => bundle.rays.reflected)
   claim result.bundles.size == @directions.size
   claim every i, bundle in result.bundles {
-    identical(bundle, trace_bundle(lens, @aimed_at(lens.faces[0], @directions[i]), @directions[i]))
+    identical(bundle, trace_bundle(lens, @aimed_at(lens, @directions[i]), @directions[i]))
   }
 
   var rays = RayCounts {}, bundles = List<Bundle>()
   for direction in @directions {
-    bundle = trace_bundle(lens, @aimed_at(lens.faces[0], direction), direction)
+    bundle = trace_bundle(lens, @aimed_at(lens, direction), direction)
     rays = rays.plus(bundle.rays)
     bundles.push(bundle)
   }

@@ -4,9 +4,9 @@ import ./lens { Face }
 import ./vector { Vector }
 
 // The circle at the edge of a face.
-data Rim { center: Vector, radius: F64 }
+pub data Rim { center: Vector, radius: F64 }
 
-fn Rim.of(face: Face) -> Rim {
+pub fn Rim.of(face: Face) -> Rim {
   // An error can make a sphere narrower than its opening, and then the face is a hemisphere.
   radius = min(face.opening / 2.0, 1.0 / face.curvature.abs())
   sine = (face.curvature * radius).clamp(-1.0, 1.0)

@@ -1,4 +1,4 @@
-// Where a design focuses rays that stay close to its axis.
+// What a design does to rays that stay close to its axis.
 import ./design { Design, air }
 
 // A weaker lens than this, in 1/mm, can't be told from an afocal one through the rounding errors.
@@ -9,18 +9,44 @@ pub data Focus {
   back_focus: F64,    // from the last surface to the focal point, and negative if that's virtual
 }
 
-// Returns none if the design is afocal, as a window or a telescope is.
-pub fn focus(design: Design) -> Focus? {
-  // This follows a ray that comes in level, at a height of 1. `descent` is how fast it nears the
-  // axis, times the index of what it's in.
-  var height = 1.0, descent = 0.0, index = air, gap = 0.0
+// The path of a ray that comes in level, at a height of 1.
+data LevelRay {
+  heights: List<F64>,  // at each surface
+  descent: F64,        // how fast it nears the axis at the end, times the index of what it's in
+}
+
+fn LevelRay.through(design: Design) -> LevelRay {
+  var heights = List<F64>(), height = 1.0, descent = 0.0, index = air, gap = 0.0
   for surface in design.surfaces {
     height -= gap * descent / index
     descent += height * surface.curvature * (surface.index - index)
     index = surface.index
     gap = surface.gap
+    heights.push(height)
   }
 
+  LevelRay { heights, descent }
+}
+
+// Returns none if the design is afocal, as a window or a telescope is.
+pub fn focus(design: Design) -> Focus? {
+  LevelRay { heights, descent } = LevelRay.through(design)
   if descent.abs() < least_power { return none }
-  Focus { focal_length: 1.0 / descent, back_focus: height * index / descent }
+
+  last = design.surfaces.size - 1
+  back_focus = heights[last] * design.surfaces[last].index / descent
+  Focus { focal_length: 1.0 / descent, back_focus }
+}
+
+// The surface whose opening lets the narrowest beam through. Moving a ray by 1 mm as it comes in
+// moves it by `scale` there.
+pub data Stop { surface: Int, scale: F64 }
+
+pub fn stop(design: Design) -> Stop {
+  heights = LevelRay.through(design).heights
+  surface = List
+      .filled_by(heights.size, i => design.surfaces[i].opening / heights[i].abs())
+      .find_min_by(width => width)
+    else panic("a design has a surface")
+  Stop { surface, scale: heights[surface] }
 }

@@ -103,3 +103,11 @@ test "any design that has a focus can be ranked" (
   expect ranking.all(entry => entry.blur_growth.is_finite())
   expect ranking[0].ruins_lens or not ranking[1].ruins_lens
 }
+
+test "a cover glass that is wider than the light needs can be off center at no cost" {
+  cover = samples.from_radii([(0.0, 1.0, 20.0, 1.5), (0.0, 1.0, 20.0, 1.0)])
+  design = Design { surfaces: cover.surfaces + samples.triplet().surfaces }
+  tolerances = List.filled_by(8, i => Tolerances { decenter: if i == 0 { 1.0 } else { 0.0 } })
+  expect ranked(plan_for(design, tolerances))
+    .all(entry => not entry.ruins_lens and entry.blur_growth < 1e-12)
+}
