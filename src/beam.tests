@@ -123,3 +123,16 @@ test "moving a lens's stop doesn't change how much light it lets through" (
   expect beam.shine_through(Lens.with_errors(design, [Errors {}, errors])).rays
     == beam.shine_through(Lens.new(design)).rays
 }
+
+test "a fisheye sees out to 80 degrees, however wide its front opening is" {
+  fisheye = samples.from_radii([
+    (30.0, 2.0, each(40.0, 48.0, 56.0, 59.0), 1.6),
+    (9.0, 9.0, 17.9, 1.0),
+    (25.0, 1.5, 24.0, 1.6),
+    (6.0, 14.0, 11.9, 1.0),
+    (0.0, 1.0, 4.0, 1.0),
+    (14.0, 3.0, 10.0, 1.7),
+    (-9.0, 20.0, 10.0, 1.0),
+  ])
+  expect counts(fisheye, 10_000, [each(70.0, 75.0, 80.0)]).arrived >= 3
+}
