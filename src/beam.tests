@@ -76,12 +76,20 @@ fn footprint(patches: [Patch]) -> List<F64> {
 fn expect_daylight(curvature: F64, errors: Errors, angle: FieldAngle) {
   design = Design { surfaces: [Surface { curvature, gap: 1.0, opening: 10.0, index: 1.0 }] }
   lens = Lens.with_errors(design, [errors])
-  beam = Beam.new(design, 4000, [angle])
+  beam = Beam.new(design, 10_000, [angle])
   lit = beam.shine_through(lens).bundles[0].arrivals.map(ray => {
     Patch { place: ray.point.minus(lens.faces[0].vertex), light: 1.0 }
   })
 
-  wanted = footprint(daylight(lens.faces[0], beam.directions[0]))
+  // A face that is tilted away from a steep light gets a sliver at most, which is too thin to
+  // model.
+  patches = daylight(lens.faces[0], beam.directions[0])
+  if patches.size < 1000 {
+    expect lens.faces[0].axis.dot(beam.directions[0]) < 0.1
+    return
+  }
+
+  wanted = footprint(patches)
   for i, found in footprint(lit) { expect found.is_near(wanted[i], 0.03) }
 }
 
@@ -99,7 +107,8 @@ test "a beam lights the first surface as a distant light would, however it's mad
     tilt_y: 10.0 * tilt_y,
   }
 
-  expect_daylight(F64(bend) / 2000.0, errors, F64(slant) / 3.2)
+  // These reach a hemisphere of either kind, and the steepest angle that is allowed.
+  expect_daylight(F64(bend) / 640.0, errors, 89.0 * F64(slant) / 128.0)
 }
 
 // The front surface is so weak that it has next to no aberration. But the stop is so far behind it
