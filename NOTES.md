@@ -24,6 +24,8 @@
   sphere, or is bent away from the sensor. The sensor has no edge. Only total reflection counts.
 - Rays meet the surfaces in the order listed, even where two surfaces cross or an error makes a gap
   negative. Nothing checks that a design's glass could be ground.
+- At a steep angle, a convex first surface bulges out beyond its rim. The beam is widened to cover
+  it, so some rays miss the lens and count as blocked.
 - Each imagined lens gets a beam that fills its own first opening. Its light is the share of that
   beam which arrives, though a tilt makes the opening look a little larger or smaller.
 - Each surface's errors are independent, even for the two sides of one glass. A gap's error moves all

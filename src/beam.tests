@@ -15,7 +15,7 @@ test "each fate gets its share of the opening's area" {
     == RayCounts { launched: 900, arrived: 400, blocked: 324, reflected: 176 }
 }
 
-test "the first opening blocks nothing, even of a slanted beam" {
+test "the first opening blocks nothing of a slanted beam, until it bulges beyond its rim" {
   design = samples.from_radii([(each(12.0, 0.0, -12.0), 10.0, 10.0, 1.5)])
   expect counts(design, 200, [0.0, 40.0, -40.0]) == RayCounts { launched: 600, arrived: 600 }
 }
