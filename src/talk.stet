@@ -74,6 +74,10 @@ fn finish_studies(edit connection: listener.Connection, edit session: Session) {
   while session.next_turn() is some((number, job)) {
     connection.flush()
     connection.mark_idle()
+
+    // It's a read that reports a shutdown, and there are no more reads.
+    if listener.is_draining() { fail listener.EndReason.draining }
+
     study = run_batch(job.study)
     end_turn(edit connection, edit session, number, Job { ..job, study })
     if Clock.monotonic() - last_heartbeat >= 1s {
