@@ -56,7 +56,7 @@ pub fn Lens.with_errors(design: Design, errors: [Errors]) -> Lens {
 }
 
 // Whether a face is the design's surface at this position, with that surface's own errors.
-spec fn Face.is_made_from(self, design: Design, errors: [Errors], at: Int) -> Bool {
+pub spec fn Face.is_made_from(self, design: Design, errors: [Errors], at: Int) -> Bool {
   surface = design.surfaces.get(at) else return false
   error = errors.get(at) else return false
   lean = Vector { x: error.tilt_x.to_radians().tan(), y: error.tilt_y.to_radians().tan(), z: 1.0 }

@@ -53,7 +53,7 @@ pub spec fn Errors.amount(self, flaw: Flaw) -> F64 {
   }
 }
 
-spec fn Errors.are_within(self, limits: Tolerances) -> Bool {
+pub spec fn Errors.are_within(self, limits: Tolerances) -> Bool {
   every flaw: Flaw { @amount(flaw).abs() <= limits.limit(flaw) }
 }
 

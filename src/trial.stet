@@ -95,6 +95,12 @@ pub data Trial { verdict: Verdict, rays: RayCounts }
 
 // Returns the lens that the workshop makes in the trial with this number.
 pub fn Plan.imagine(self, number: Int) -> Lens {
+  spec errors = tolerance.draw(@tolerances, @seed, number)
+  claim result.faces.size == @design.surfaces.size
+  claim every i, face in result.faces {
+    face.is_made_from(@design, errors, i) and errors[i].are_within(@tolerances[i])
+  }
+
   Lens.with_errors(@design, tolerance.draw(@tolerances, @seed, number))
 }
 
