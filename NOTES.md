@@ -7,6 +7,14 @@
 - **What does it take to pass?** The spec only speaks of blur. But a lens that loses most of its
   rays has a small blur, so here it also has to keep most of the light that the design lets through.
 - **Does color matter?** The spec gives each glass one strength, so there is one wavelength.
+- **Should a study be refused if few rays get through?** Here it runs, and chance can then fail good
+  lenses as too dark. A triplet at f/16 lets through 6 or 7 of the default 256 rays, and about one
+  lens in 15 fails so. With 1000 rays, none does. Refusing would also turn away quick, rough studies.
+- **Should a lens that can't be made be refused or failed?** Here it isn't. A biconvex lens 10 mm
+  wide and 0.01 mm thick, whose faces cross, gets a blur, and passes even where an error makes its
+  thickness negative. A check would have to allow an iris that is listed inside a curved surface.
+- **Should the two sides of one glass move together?** Here each surface has its own errors, so a
+  study can't describe a well-made element that is mounted off center.
 
 ## Rules that must always hold
 1. Every ray that is launched is counted exactly once: as arrived, blocked or internally reflected.
@@ -26,8 +34,9 @@
   negative. Nothing checks that a design's glass could be ground.
 - At a steep angle, a convex first surface bulges out beyond its rim. The beam is widened to cover
   it, so some rays miss the lens and count as blocked.
-- Each imagined lens gets a beam that fills its own first opening. Its light is the share of that
-  beam which arrives, though a tilt makes the opening look a little larger or smaller.
+- Each imagined lens gets a beam that covers its own first surface, and its light is the share of
+  that beam which arrives. That ignores how much larger or smaller a tilt makes the surface look,
+  which is under 2% for a tilt of 1 degree at an angle of 45, but about 10% at 80.
 - Each surface's errors are independent, even for the two sides of one glass. A gap's error moves all
   the later surfaces. An index of exactly 1 is air, and has no error.
 - With the same seed, a longer study begins with a shorter one's trials, and changing one tolerance
@@ -36,7 +45,9 @@
   counts as too dark, even if `min_light_percent` is 0.
 - A study's ray counts cover its trials, and not the rays that were traced to rank its surfaces.
 - Surfaces that tie in a ranking keep their order. Close ones may swap with the number of rays.
+  A harmless error may get a `blur_growth` near 10^-17 from rounding, and be named as `worst_flaw`.
 - A design whose focal length would be over 10^12 mm is afocal.
+- A last line with no newline isn't a call, and gets no reply.
 - A field that a call doesn't have is refused, so a misspelled setting can't go unnoticed.
 - A connection's studies take turns on one thread. They pause while their client isn't reading, and
   it's dropped after a minute of that.

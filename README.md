@@ -41,8 +41,8 @@ the study, which carries on.
 
 ## The protocol
 Each call and each reply is one line of JSON, and a call can have 64 KiB. A call's `id` is any
-integer, and comes back in its replies. Calls are answered in order, and the later replies of
-studies come in between. Lengths are in millimeters, and angles in degrees.
+signed 64-bit integer, and comes back in its replies. Calls are answered in order, and the later
+replies of studies come in between. Lengths are in millimeters, and angles in degrees.
 
 | `call` | Its fields | The `type` of its reply |
 |-|-|-|
@@ -69,7 +69,7 @@ For an iris, list a flat surface with air on both sides.
 
 ### Blur
 For each of 1 to 8 `angles` from the axis (-89 to 89, by default `[0]`), a parallel beam of `rays`
-rays (3 to 10,000, by default 256) fills the first opening evenly. The reply has:
+rays (3 to 10,000, by default 256) covers the first surface evenly. The reply has:
 - `rays`: how many were `launched`, and how many `arrived`, were `blocked` or were `reflected`.
 - `arrived_by_angle`. If an iris lets few through, launch more.
 - `at_sensor` and `at_best_focus`, each with the sensor's `distance` from the last surface, the
@@ -96,6 +96,10 @@ tolerance, and decenter and tilt are drawn once for x and once for y.
 
 `progress`, `finished` and `stopped` have the running totals: `tried`, `passed`, `too_blurred`,
 `too_dark`, `share_passed` (once a lens has been tried) and `rays`.
+
+Light is measured by counting rays. If fewer than about 30 arrive at some angle, chance can make good
+lenses `too_dark`, or a surface seem to ruin the lens. So check `arrived_by_angle` with a `blur`
+first, and raise `rays` if it's low.
 
 `ranking` lists the `surfaces`, numbered from 0, beginning with the one that most needs care. To rank
 them, each error is tried alone at both ends of its tolerance. `blur_growth` is the root sum of
@@ -127,7 +131,7 @@ Proved of calls:
 - No call changes a running study, except a cancel that names it. So a release doesn't.
 - No call loses a design, except a release that names it, and a handle never comes to mean another.
 
-Proved of rays and blur, given the path of each ray:
+Proved of rays and blur, given where each ray starts and the path that it takes:
 - In a blur, a trial and a study's report, each ray is counted once, under its own fate. The counts
   add up to those launched, and that's the beam's size for each lens.
 - A blur is the RMS distance of all the rays that arrive from the centers of their spots, as
@@ -148,9 +152,11 @@ Proved of studies:
   in the design's order. Each entry comes from trying its own surface's errors alone, at both ends.
 
 Only tested:
-- The path of a ray, the focal length, and that a beam fills its opening evenly. They're compared with
-  the lensmaker's equation, Gauss's formula, a trigonometric and a geometric ray trace, third-order
-  aberration theory, and exact cases such as a ball and a prism.
+- The path of a ray and the focal length. They're compared with the lensmaker's equation, Gauss's
+  formula, a trigonometric and a geometric ray trace, third-order aberration theory, and exact cases
+  such as a ball and a prism.
+- That a beam covers the first surface evenly, at any angle and with any errors. It's compared with
+  the cosine law of illumination.
 - That a trial draws its errors from the whole seed and its own number, evenly and independently.
 - Reading calls, with their defaults, and writing and sending replies. That includes `share_passed`,
   and the `id` on an error or on a study's later replies. The whole server is compared with a plain
