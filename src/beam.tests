@@ -77,9 +77,6 @@ fn expect_daylight(curvature: F64, errors: Errors, angle: FieldAngle) {
   design = Design { surfaces: [Surface { curvature, gap: 1.0, opening: 10.0, index: 1.0 }] }
   lens = Lens.with_errors(design, [errors])
   beam = Beam.new(design, 10_000, [angle])
-  lit = beam.shine_through(lens).bundles[0].arrivals.map(ray => {
-    Patch { place: ray.point.minus(lens.faces[0].vertex), light: 1.0 }
-  })
 
   // A face that is tilted away from a steep light gets a sliver at most, which is too thin to
   // model.
@@ -87,6 +84,18 @@ fn expect_daylight(curvature: F64, errors: Errors, angle: FieldAngle) {
   if patches.size < 1000 {
     expect lens.faces[0].axis.dot(beam.directions[0]) < 0.1
     return
+  }
+
+  // Few rays meet a thin crescent, so the pattern is turned and launched again until enough have.
+  var lit = List<Patch>()
+  for turn in 0..200 {
+    (cos, sin) = (F64(turn).cos(), F64(turn).sin())
+    points = beam.points.map(p => Point { x: p.x * cos - p.y * sin, y: p.x * sin + p.y * cos })
+    for ray in Beam { ..beam, points }.shine_through(lens).bundles[0].arrivals {
+      lit.push(Patch { place: ray.point.minus(lens.faces[0].vertex), light: 1.0 })
+    }
+
+    if lit.size >= 4000 { break }
   }
 
   wanted = footprint(patches)
@@ -144,4 +153,8 @@ test "a fisheye sees out to 80 degrees, however wide its front opening is" {
     (-9.0, 20.0, 10.0, 1.0),
   ])
   expect counts(fisheye, 10_000, [each(70.0, 75.0, 80.0)]).arrived >= 3
+}
+
+test "a face that is turned so far that only a thin crescent is lit gets its light" {
+  expect_daylight(14.0 / 640.0, Errors { tilt_y: 8.515625 }, -86.21875)
 }
