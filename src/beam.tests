@@ -1,4 +1,3 @@
-import arrays
 import ./design { Surface }
 import ./lens { Face }
 import ./samples
@@ -107,7 +106,8 @@ test "a beam lights the first surface as a distant light would, however it's mad
   slant: i8,
   misses: [i8; 5],
 ) {
-  [curvature, x, y, tilt_x, tilt_y] = arrays.map(misses, miss => F64(miss) / 128.0)
+  [curvature, x, y, tilt_x, tilt_y] =
+    misses.map(miss => F64(miss) / 128.0) else panic("expected five errors")
   errors = Errors {
     curvature: 0.04 * curvature,
     decenter_x: 12.0 * x,

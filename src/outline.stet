@@ -1,5 +1,4 @@
 // How a face looks to a distant point of light, which says where rays have to be launched.
-import arrays
 import ./lens { Face }
 import ./vector { Vector }
 
@@ -36,10 +35,11 @@ pub fn Outline.of(face: Face, direction: Vector) -> Outline {
     1.0 / (1.0 + cos_slant)  // That leaves cos_slant, which is just how the rim looks.
   }
 
-  [wide, tall] = arrays.map(
-    [Vector { x: 1.0, y: 0.0, z: 0.0 }, Vector { x: 0.0, y: direction.z, z: -direction.y }],
-    across => across.minus(lean.times(flattening * lean.dot(across))).times(rim.radius),
-  )
-
-  Outline { center: rim.center, wide, tall }
+  side = Vector { x: rim.radius, y: 0.0, z: 0.0 }
+  up = Vector { x: 0.0, y: direction.z, z: -direction.y }.times(rim.radius)
+  Outline {
+    center: rim.center,
+    wide: side.minus(lean.times(flattening * lean.dot(side))),
+    tall: up.minus(lean.times(flattening * lean.dot(up))),
+  }
 }
