@@ -278,6 +278,31 @@ test "a study is refused if it couldn't mean anything" with scenarios {
   })
 }
 
+fn create_design(design: Design) -> Text { create([]).replace("[]", json.encode(design.surfaces)) }
+
+// A study of design 1 that is over at once, with this beam.
+fn brief_study(beam: Str) -> Text {
+  `{"id":5,"call":"study","design":1,"seed":1,"trials":1,"max_blur":1,"tolerances":[{}],`
+    + beam
+    + "}"
+}
+
+fn too_few_rays(angle: F64, arrived: Int) -> Text {
+  `{"type":"error","id":5,"code":"too_few_rays","message":"`
+    + "at angle {angle}, {arrived} of the rays arrived and a study needs 40, "
+    + `so raise \"rays\""}`
+}
+
+test "a study is refused if a small iris leaves it a handful of rays" with scenarios {
+  with_server(() => {
+    line = brief_study(`"angles":[0,10,14]`)
+    expect send("f/11", [create_design(samples.double_gauss(5.4)), line])[1..]
+      == [too_few_rays(14.0, 4)]
+    expect send("f/22", [create_design(samples.double_gauss(2.7)), line])[1..]
+      == [too_few_rays(0.0, 2)]
+  })
+}
+
 type Few = Int where 1 <= it <= 3
 data StudyOrder { handle: Few, seed: Int, trials: Few, report_every: Few, is_front_sloppy: Bool }
 type Action = create(Few) | release(Few) | focus(Few) | blur(Few) | study(StudyOrder)

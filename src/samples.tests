@@ -34,6 +34,23 @@ pub fn triplet() -> Design {
   ])
 }
 
+// The textbook double Gauss, of 100 mm. With an iris of 5.4 mm, it's at f/11.
+pub fn double_gauss(iris: Diameter) -> Design {
+  from_radii([
+    (54.15325, 8.74666, 58.5, 1.60738),
+    (152.52192, 0.5, 56.3, 1.0),
+    (35.95062, 14.0, 48.6, 1.62041),
+    (0.0, 3.77697, 42.6, 1.60342),
+    (22.26992, 14.25306, 29.9, 1.0),
+    (0.0, 12.42813, iris, 1.0),
+    (-25.68503, 3.77697, 26.4, 1.60342),
+    (0.0, 10.83393, 33.0, 1.62041),
+    (-36.98022, 0.5, 37.9, 1.0),
+    (196.41733, 6.85817, 42.7, 1.62041),
+    (-67.14755, 57.31454, 43.3, 1.0),
+  ])
+}
+
 // Turns generated numbers into a design with steep curves, which loses many of its rays.
 pub fn wild(rows: [(i8, u8, u8, u8)]) -> Design {
   from_radii(rows.map(((bend, gap, opening, glass)) => {
