@@ -87,7 +87,10 @@ pub fn run(edit session: Session, id: Int, call: Call) -> List<Response> {
 }
 
 fn prepare_study(design: Design, asked: StudyCall) -> Study {
-  claim if succeeds { is_as_asked(result, design, asked) }
+  claim if succeeds {
+    is_as_asked(result, design, asked) and has_enough_rays(design, asked)
+  }
+
   claim if fails Refusal { code, .. } { is_fault_in(code, design, asked) }
 
   tolerances = tolerances_by_surface(asked.tolerances, design.surfaces.size)
@@ -151,6 +154,7 @@ spec fn is_answer(reply: Reply, id: Int, call: Call, before: Session, after: Ses
       and after.jobs.size == before.jobs.size + 1
       and job.call_id == id
       and is_as_asked(job.study, design, asked)
+      and has_enough_rays(design, asked)
       and identical(started.nominal_blur, job.study.plan.nominal_blur)
     :cancel(target) => reply == :canceled(target) and not after.jobs.has(target.study)
   }
@@ -192,6 +196,12 @@ spec fn are_as_given(by_surface: [Tolerances], given: [Tolerances]) -> Bool {
   every i, limits in by_surface {
     identical(given.get(if given.size == 1 { 0 } else { i }), limits)
   }
+}
+
+// Whether a blur with the study's rays and angles would count at least 40 arrivals at each.
+spec fn has_enough_rays(design: Design, asked: StudyCall) -> Bool {
+  found = spot.measure(design, Beam.new(design, asked.rays, asked.angles))
+  every arrived in found.arrived_by_angle { arrived >= 40 }
 }
 
 spec fn is_fault_in(code: Code, design: Design, asked: StudyCall) -> Bool {

@@ -32,6 +32,9 @@ pub type Plan {
   claim @nominal_arrivals
     == @beam.shine_through(Lens.new(@design)).bundles.map(each => each.rays.arrived)
 
+  // No lens is judged against a handful of rays.
+  claim every arrived in @nominal_arrivals { arrived >= 40 }
+
 // A lens's blur at its own best focus, or none if it has no focus.
 pub spec fn least_blur(beam: Beam, lens: Lens) -> F64? {
   light = beam.shine_through(lens)
