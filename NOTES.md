@@ -7,9 +7,6 @@
 - **What does it take to pass?** The spec only speaks of blur. But a lens that loses most of its
   rays has a small blur, so here it also has to keep most of the light that the design lets through.
 - **Does color matter?** The spec gives each glass one strength, so there is one wavelength.
-- **Should a study be refused if few rays get through?** Here it runs, and chance can then fail good
-  lenses as too dark. A triplet at f/16 lets through 6 or 7 of the default 256 rays, and about one
-  lens in 15 fails so. With 1000 rays, none does. Refusing would also turn away quick, rough studies.
 - **Should a lens that can't be made be refused or failed?** Here it isn't. A biconvex lens 10 mm
   wide and 0.01 mm thick, whose faces cross, gets a blur, and passes even where an error makes its
   thickness negative. A check would have to allow an iris that is listed inside a curved surface.
@@ -26,6 +23,8 @@
 7. The focal length and the blur are those that the laws of optics give.
 8. An answer is about the design that I named, and a study has the settings that I gave.
 9. A ranking never puts a surface ahead of one that needs more care.
+10. A study starts only if at least 40 rays get through my design at every angle, and is never
+    refused as `too_few_rays` when they do.
 
 ## Other rules that a user would notice
 - A ray is blocked if it misses a surface, meets it outside its opening or on the far half of its
@@ -43,6 +42,9 @@
   leaves the other errors as they were.
 - A trial with no best focus counts as too blurred. One with under three arrivals at some angle
   counts as too dark, even if `min_light_percent` is 0.
+- A study with several faults is refused for the first of these: a field that can't be read
+  (`bad_call`), `server_full`, `no_such_design`, the wrong number of tolerances (`bad_call`),
+  `too_few_rays`, `no_focus` and `too_many_studies`.
 - A study's ray counts cover its trials, and not the rays that were traced to rank its surfaces.
 - Surfaces that tie in a ranking keep their order. Close ones may swap with the number of rays.
   A harmless error may get a `blur_growth` near 10^-17 from rounding, and be named as `worst_flaw`.

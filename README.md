@@ -97,9 +97,11 @@ tolerance, and decenter and tilt are drawn once for x and once for y.
 `progress`, `finished` and `stopped` have the running totals: `tried`, `passed`, `too_blurred`,
 `too_dark`, `share_passed` (once a lens has been tried) and `rays`.
 
-Light is measured by counting rays. If fewer than about 30 arrive at some angle, chance can make good
-lenses `too_dark`, or a surface seem to ruin the lens. So check `arrived_by_angle` with a `blur`
-first, and raise `rays` if it's low.
+Light is measured by counting rays, so a study needs at least 40 to arrive at every angle through the
+design with no errors. These are the counts that `blur` gives in `arrived_by_angle`, for the same
+`rays` and `angles`. With fewer, it's refused as `too_few_rays`, even if `min_light_percent` is 0 or
+the design has no focus. The message gives the first angle with the fewest arrivals, and how many it
+had. Raise `rays`, and ask again. An imagined lens may pass with fewer than 40.
 
 `ranking` lists the `surfaces`, numbered from 0, beginning with the one that most needs care. To rank
 them, each error is tried alone at both ends of its tolerance. `blur_growth` is the root sum of
@@ -113,7 +115,7 @@ A client that closes its sending side still gets its studies' results, along wit
 
 ### Errors
 An `error` has a `code` and a `message`.
-- These refuse one call: `bad_call`, `no_such_design`, `no_such_study`, `no_focus`,
+- These refuse one call: `bad_call`, `no_such_design`, `no_such_study`, `too_few_rays`, `no_focus`,
   `too_many_designs`, `too_many_studies` and `server_full`.
 - These have no `id`, and close the connection: `not_a_call` (the line isn't a JSON object with an
   integer `id`), `line_too_long`, `idle`, `shutting_down` and `server_full`.
@@ -126,6 +128,8 @@ Proved of calls:
   and the angles that were asked for. The answer to any call has that call's `id`.
 - A `study` starts one study, of that design, with the seed, beam, goal, trials and reports that were
   asked for, and with each surface's own tolerances.
+- A study only starts if at least 40 rays get through the design at every angle, as a `blur` counts
+  them. It's never refused as `too_few_rays` when they do, nor as `no_focus` when they don't.
 - Once it has been read, a call is only refused for the reason that its code gives, and then it
   changes nothing. That leaves out `server_full`, since a proof can't see the server's memory.
 - No call changes a running study, except a cancel that names it. So a release doesn't.
@@ -161,6 +165,7 @@ Only tested:
 - Reading calls, with their defaults, and writing and sending replies. That includes `share_passed`,
   and the `id` on an error or on a study's later replies. The whole server is compared with a plain
   model, with two clients at once.
+- What the message of `too_few_rays` says, and that it comes before `too_many_studies`.
 - Getting the same replies with many clients at once, and quick answers while studies run.
 
 Checked as the server runs:

@@ -2,7 +2,7 @@
 import cores
 import server/config
 import server/listener
-import ./beam { Beam }
+import ./beam { Beam, FieldAngles }
 import ./design { Design }
 import ./lens { Lens }
 import ./paraxial
@@ -11,7 +11,7 @@ import ./session { Job, Session }
 import ./spot
 import ./study { Study }
 import ./tolerance { Tolerances }
-import ./trial { Goal, Plan }
+import ./trial { Goal, Plan, PlanError }
 
 const default_reports = 10
 
@@ -95,10 +95,26 @@ fn prepare_study(design: Design, asked: StudyCall) -> Study {
 
   tolerances = tolerances_by_surface(asked.tolerances, design.surfaces.size)
   goal = Goal { max_blur: asked.max_blur, min_light_percent: asked.min_light_percent }
-  plan = Plan.of(design, Beam.new(design, asked.rays, asked.angles), tolerances, asked.seed, goal)
-    else fail Refusal { code: :no_focus, message: "the design has no best focus for these angles" }
+  beam = Beam.new(design, asked.rays, asked.angles)
+  plan = Plan.of(design, beam, tolerances, asked.seed, goal) catch e {
+    fail refusal_for(e, asked.angles)
+  }
 
   Study.new(plan, asked.trials, asked.report_every else asked.trials.ceil_div(default_reports))
+}
+
+fn refusal_for(error: PlanError, angles: FieldAngles) -> Refusal {
+  match error {
+    :too_few_rays(dimmest) => Refusal {
+      code: :too_few_rays,
+      message: "at angle {angles[dimmest.position]}, {dimmest.arrived} of the rays arrived "
+        + "and a study needs {trial.min_nominal_arrivals}, so raise \"rays\"",
+    }
+    :no_focus => Refusal {
+      code: :no_focus,
+      message: "the design has no best focus for these angles",
+    }
+  }
 }
 
 fn tolerances_by_surface(given: [Tolerances], surfaces: Size) -> List<Tolerances> fails Refusal {
@@ -205,10 +221,13 @@ spec fn has_enough_rays(design: Design, asked: StudyCall) -> Bool {
 }
 
 spec fn is_fault_in(code: Code, design: Design, asked: StudyCall) -> Bool {
+  has_tolerances = asked.tolerances.size == 1 or asked.tolerances.size == design.surfaces.size
   match code {
-    :bad_call => asked.tolerances.size != 1 and asked.tolerances.size != design.surfaces.size
-    :no_focus =>
-      trial.least_blur(Beam.new(design, asked.rays, asked.angles), Lens.new(design)) is none
+    :bad_call => not has_tolerances
+    :too_few_rays => has_tolerances and not has_enough_rays(design, asked)
+    :no_focus => has_tolerances
+      and has_enough_rays(design, asked)
+      and trial.least_blur(Beam.new(design, asked.rays, asked.angles), Lens.new(design)) is none
     else => false
   }
 }

@@ -174,7 +174,7 @@ fn study(id: Int, trials: Int, extra: Str = "") -> Text {
     + "{id}"
     + `,"call":"study","design":1,"seed":7,"trials":`
     + "{trials}{extra}"
-    + `,"rays":12,"max_blur":0.003,"tolerances":[{"curvature":0.004,"decenter":0.4}]}`
+    + `,"rays":48,"max_blur":0.003,"tolerances":[{"curvature":0.004,"decenter":0.4}]}`
 }
 
 fn kind(line: Str) -> Text { json.parse(line).at("type").text() }
@@ -197,7 +197,7 @@ test "a study ranks the surfaces, and streams the share that pass" with scenario
     last = json.parse(lines[4])
     passed = last.at("passed").int()
     expect 0 < passed < 25 and last.at("share_passed").float() == F64(passed) / 25.0
-    expect last.at("id").int() == 5 and last.at("rays").at("launched").int() == 25 * 12
+    expect last.at("id").int() == 5 and last.at("rays").at("launched").int() == 25 * 48
 
     // Unless it's told otherwise, a study reports after each tenth.
     expect send("a", [study(6, 20)]).count(line => kind(line) == "progress") == 9
@@ -325,7 +325,7 @@ fn Action.line(self, id: Int) -> Text {
     :blur(handle) => "'blur','design':{handle},'rays':5,'angles':[1,0]"
     :study(order) =>
       "'study','design':{order.handle},'seed':{order.seed},'trials':{2 * order.trials},"
-        + "'report_every':{order.report_every},'rays':12,'max_blur':0.003,"
+        + "'report_every':{order.report_every},'rays':40,'max_blur':0.003,"
         + "'tolerances':{json.encode(order.tolerances())}"
   }
 
@@ -335,8 +335,7 @@ fn Action.line(self, id: Int) -> Text {
 // Compares a study's replies with its trials, run one by one with no session or batches.
 fn expect_study(lines: [Text], design: Design, order: StudyOrder) {
   goal = Goal { max_blur: 0.003, min_light_percent: 90 }
-  plan = Plan.of(design, Beam.new(design, 12, [0.0]), order.tolerances(), order.seed, goal)
-    else panic("there is no focus")
+  plan = Plan.of(design, Beam.new(design, 40, [0.0]), order.tolerances(), order.seed, goal)
   trials = List.filled_by(2 * order.trials, i => plan.run_trial(i))
   stops = List
     .filled_by(trials.size, i => i + 1)
@@ -356,7 +355,7 @@ fn expect_study(lines: [Text], design: Design, order: StudyOrder) {
     }
 
     rays = json.parse(line).at("rays")
-    expect rays.at("launched").int() == 12 * tried
+    expect rays.at("launched").int() == 40 * tried
     expect rays.at("arrived").int() == so_far.sum(one => one.rays.arrived)
     expect rays.at("blocked").int() == so_far.sum(one => one.rays.blocked)
   }

@@ -63,6 +63,7 @@ pub type Code =
   | bad_call
   | no_such_design
   | no_such_study
+  | too_few_rays
   | no_focus
   | too_many_designs
   | too_many_studies

@@ -63,8 +63,7 @@ pub fn wild(rows: [(i8, u8, u8, u8)]) -> Design {
 pub fn plan(seed: Int, design: Design = singlet()) -> Plan {
   tolerances = List.filled(design.surfaces.size, Tolerances { curvature: 0.004, decenter: 0.4 })
   goal = Goal { max_blur: 0.003, min_light_percent: 90 }
-  Plan.of(design, Beam.new(design, 12, [0.0]), tolerances, seed, goal)
-    else panic("there is no focus")
+  Plan.of(design, Beam.new(design, 40, [0.0]), tolerances, seed, goal)
 }
 
 // The triplet with an iris of this width as its surface 4. At 2.4 mm, that's about f/16.

@@ -54,7 +54,7 @@ fn replies_amid(steps: [Step]) -> List<Reply> {
         :start(seed) => _ = session.start(job(seed)) catch _ {}
         :cancel(other) => _ = session.cancel(ours + 1 + other) catch _ {}
         :batch(trials) => {
-          work = 24 * trials
+          work = 80 * trials
           break
         }
       }

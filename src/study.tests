@@ -15,7 +15,7 @@ fn reports(take study: Study, batches: [Int]) -> List<Report> {
 test "reports come at each multiple, and at the end" {
   found = reports(Study.new(samples.plan(1), 25, 10), [each(0, 100, 1_000_000)])
   expect found.map(report => report.tried) == [10, 20, 25]
-  expect found.map(report => report.rays.launched) == [120, 240, 300]
+  expect found.map(report => report.rays.launched) == [400, 800, 1000]
 }
 
 test "a study counts what its trials find, one by one" {
@@ -35,10 +35,10 @@ test "the sizes of the batches make no difference" (seed: Int, batches: [u8; 4])
 }
 
 test "a batch stops once it has done its work" {
-  // A trial sends 12 rays through 2 surfaces.
+  // A trial sends 40 rays through 2 surfaces.
   study = Study.new(samples.plan(1), 25, 25)
-  expect not study.advanced(3 * 24).is_ranking_due()
+  expect not study.advanced(3 * 80).is_ranking_due()
 
   surveyed = study.advanced(1_000_000)
-  expect surveyed.is_ranking_due() and surveyed.advanced(3 * 24).tried == 3
+  expect surveyed.is_ranking_due() and surveyed.advanced(3 * 80).tried == 3
 }

@@ -7,7 +7,7 @@ import ./trial { Goal }
 
 fn plan_for(design: Design, tolerances: List<Tolerances>, max_blur: F64 = 1.0) -> Plan {
   goal = Goal { max_blur, min_light_percent: 80 }
-  Plan.of(design, Beam.new(design, 100, [0.0]), tolerances, 1, goal) else panic("there is no focus")
+  Plan.of(design, Beam.new(design, 170, [0.0]), tolerances, 1, goal)
 }
 
 fn ranked(plan: Plan) -> List<Sensitivity> {
@@ -91,14 +91,17 @@ test "a ranking agrees with editing the design by hand" (rows: [(u8, u8, u8); 6]
   }
 }
 
-test "any design that has a focus can be ranked" (
+test "any design that has a plan can be ranked" (
   rows: [(i8, u8, u8, u8); 2],
   limits: Tolerances,
   angle: beam.FieldAngle,
 ) {
   design = samples.wild(rows)
   goal = Goal { max_blur: 1.0, min_light_percent: 0 }
-  plan = Plan.of(design, Beam.new(design, 12, [angle]), [limits, limits], 1, goal) else return
+  plan = Plan.of(design, Beam.new(design, 200, [angle]), [limits, limits], 1, goal) catch _ {
+    return
+  }
+
   ranking = ranked(plan)
   expect ranking.all(entry => entry.blur_growth.is_finite())
   expect ranking[0].ruins_lens or not ranking[1].ruins_lens

@@ -6,6 +6,9 @@ import ./sharpness { best_focus, blur_at, is_measurable }
 import ./spot { Image }
 import ./tolerance { Errors, Tolerances }
 
+// With fewer of a design's rays arriving at some angle, chance would fail good lenses as too dark.
+pub const min_nominal_arrivals = 40
+
 pub type BlurLimit = F64 where it > 0.0, "must be more than 0"
 pub type Percent = Int where 0 <= it <= 100, "must be 0 to 100"
 
@@ -41,28 +44,47 @@ pub spec fn least_blur(beam: Beam, lens: Lens) -> F64? {
   blur_at(light, lens.last_vertex, try best_focus(light, lens.last_vertex))
 }
 
-// Returns none if the design has no focus even when it's made perfectly.
+// The first of a beam's angles with the fewest arrivals. `position` is its place among them.
+pub data Dimmest { position: Int, arrived: Int }
+
+spec fn Dimmest.is_of(self, arrivals: [Int]) -> Bool {
+  arrivals.get(@position) == @arrived and every i, other in arrivals {
+    if i < @position { other > @arrived } else { other >= @arrived }
+  }
+}
+
+// Why a design can't be studied with a beam, even when it's made perfectly.
+pub type PlanError = too_few_rays(Dimmest) | no_focus
+
 pub fn Plan.of(
   take design: Design,
   take beam: Beam,
   take tolerances: List<Tolerances>,
   seed: Int,
   goal: Goal,
-) -> Plan? {
+) -> Plan fails PlanError {
   require tolerances.size == design.surfaces.size
-  claim if result is some(plan) {
-    identical(plan.design, design)
-      and identical(plan.beam, beam)
-      and plan.seed == seed
-      and identical(plan.tolerances, tolerances)
-      and identical(plan.goal, goal)
+  claim if succeeds {
+    identical(result.design, design)
+      and identical(result.beam, beam)
+      and result.seed == seed
+      and identical(result.tolerances, tolerances)
+      and identical(result.goal, goal)
   }
 
-  claim (result is none) == (least_blur(beam, Lens.new(design)) is none)
+  spec arrivals = spot.measure(old design, old beam).arrived_by_angle
+  claim if fails :too_few_rays(dimmest) { dimmest.is_of(arrivals) and dimmest.arrived < 40 }
+  claim if fails :no_focus {
+    least_blur(beam, Lens.new(design)) is none and every arrived in arrivals { arrived >= 40 }
+  }
 
   nominal = spot.measure(design, beam)
-  nominal_blur = try nominal.at_best_focus?.blur
   nominal_arrivals = nominal.arrived_by_angle
+  position = nominal_arrivals.find_min_by(arrived => arrived) else panic("a beam has an angle")
+  dimmest = Dimmest { position, arrived: nominal_arrivals[position] }
+  if dimmest.arrived < min_nominal_arrivals { fail PlanError.too_few_rays(dimmest) }
+
+  nominal_blur = nominal.at_best_focus?.blur else fail PlanError.no_focus
   Plan { design, beam, tolerances, seed, goal, nominal_arrivals, nominal_blur }
 }
 

@@ -1,24 +1,25 @@
 import ./samples
 
-fn try_plan(design: Design, each_surface: Tolerances, goal: Goal) -> Plan? {
+fn plan_for(design: Design, each_surface: Tolerances, goal: Goal) -> Plan {
   tolerances = List.filled(design.surfaces.size, each_surface)
   Plan.of(design, Beam.new(design, 40, [0.0]), tolerances, 1, goal)
 }
 
 fn verdicts(design: Design, each_surface: Tolerances, goal: Goal) -> List<Verdict> {
-  plan = try_plan(design, each_surface, goal) else panic("there is no focus")
+  plan = plan_for(design, each_surface, goal)
   List.filled_by(100, number => plan.run_trial(number).verdict)
 }
 
 fn within(max_blur: BlurLimit) -> Goal { Goal { max_blur, min_light_percent: 90 } }
 
 test "a design with no focus has no plan" {
-  expect try_plan(each(samples.window(), samples.diverging()), Tolerances {}, within(1e9)) is none
+  design = each(samples.window(), samples.diverging())
+  expect plan_for(design, Tolerances {}, within(1e9)) fails :no_focus
 }
 
 test "with no errors, a lens passes if the design's own blur is within the limit" {
   design = samples.singlet()
-  blur = try_plan(design, Tolerances {}, within(1.0))?.nominal_blur else panic("there is no focus")
+  blur = plan_for(design, Tolerances {}, within(1.0)).nominal_blur
   expect verdicts(design, Tolerances {}, within(blur)).all(verdict => verdict is :passed)
   expect verdicts(design, Tolerances {}, within(blur * 0.999))
     .all(verdict => verdict is :too_blurred)
@@ -34,8 +35,7 @@ test "the share that pass is the share of errors that are small enough" {
   // A single surface blurs more as it curves more. This limit is the blur with half the tolerance
   // added, so three quarters of the errors are within it.
   halfway = samples.from_radii([(1.0 / 0.022, 1.0, 10.0, 1.5)])
-  limit =
-    try_plan(halfway, Tolerances {}, within(1.0))?.nominal_blur else panic("there is no focus")
+  limit = plan_for(halfway, Tolerances {}, within(1.0)).nominal_blur
   tolerances = Tolerances { curvature: 0.004 }
   found = verdicts(samples.from_radii([(50.0, 1.0, 10.0, 1.5)]), tolerances, within(limit))
   for number, verdict in found {
@@ -64,7 +64,6 @@ test "a lens that comes out diverging doesn't pass, whatever blur is allowed" {
 test "a lens is too dark if any one angle is, and just enough light will do" {
   design = samples.from_radii([(50.0, 150.0, 10.0, 1.5)])
   plan = Plan.of(design, Beam.new(design, 40, [0.0, 2.0]), [Tolerances {}], 1, within(1.0))
-    else panic("there is no focus")
   lens = Lens.new(design)
   (angle, arrived) = (each(0, 1), each(35, 36))
 
@@ -76,7 +75,7 @@ test "a lens is too dark if any one angle is, and just enough light will do" {
 
 test "a lens that has only moved sideways is as bright and as blurred as its design" {
   design = samples.from_radii([(50.0, 150.0, 10.0, 1.5)])
-  blur = try_plan(design, Tolerances {}, within(1.0))?.nominal_blur else panic("there is no focus")
+  blur = plan_for(design, Tolerances {}, within(1.0)).nominal_blur
   moved = Tolerances { decenter: each(0.5, 1.0) }
   expect verdicts(design, moved, within(blur * 0.95)).count(verdict => verdict is :passed) == 0
   expect verdicts(design, moved, within(blur * 1.05)).count(verdict => verdict is :passed) == 100
@@ -85,8 +84,8 @@ test "a lens that has only moved sideways is as bright and as blurred as its des
 test "an iris that is a little off center doesn't make a lens too dark" {
   design = samples.stopped_down(2.4)
   tolerances = List.filled_by(7, i => Tolerances { decenter: if i == 4 { 0.05 } else { 0.0 } })
-  plan = Plan.of(design, Beam.new(design, 256, [0.0, 14.0, 20.0]), tolerances, 1, within(1.0))
-    else panic("there is no focus")
+  goal = Goal { max_blur: 1.0, min_light_percent: 100 }  // Not one ray may be lost.
+  plan = Plan.of(design, Beam.new(design, 1550, [0.0, 14.0, 20.0]), tolerances, 1, goal)
   expect List
       .filled_by(100, number => plan.run_trial(number))
       .count(one => one.verdict is :too_dark)

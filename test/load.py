@@ -26,7 +26,7 @@ def studied(other_studies):
     client = Client()
     client.ask("create", surfaces=TRIPLET)
     for seed in range(other_studies):
-        client.send("study", **study(seed=seed, trials=10**7, rays=50 + 100 * seed))
+        client.send("study", **study(seed=seed, trials=10**7, rays=150 + 200 * seed))
     ours = client.send("study", **study(trials=1000))
     client.send("release", design=1)
     client.send("create", surfaces=LARGEST_DESIGN)
