@@ -45,6 +45,14 @@ test "a study has the defaults that README.md gives" {
     == List.filled(2, Tolerances { curvature: 0.0, gap: 2.0, index: 0.0, decenter: 0.0, tilt: 0.0 })
 }
 
+test "too few rays are reported ahead of too many studies" {
+  var session = studying(fewest_settings)
+  start = `{"id":6,"call":"study","design":2,` + fewest_settings
+  for _ in 1..16 { _ = run_line(edit session, start + "}") }
+  expect run_line(edit session, start + `,"rays":39}`) fails Refusal { code: :too_few_rays, .. }
+  expect run_line(edit session, start + `,"rays":40}`) fails Refusal { code: :too_many_studies, .. }
+}
+
 test "a study that is canceled before its first trial has no share that passed" {
   var session = studying(fewest_settings)
   expect run_line(edit session, `{"id":6,"call":"cancel","study":1}`) == [

@@ -303,6 +303,67 @@ test "a study is refused if a small iris leaves it a handful of rays" with scena
   })
 }
 
+test "39 arrivals are too few and 40 will do, and a refusal uses no study number" with scenarios {
+  with_server(() => {
+    rows = [(50.0, 3.0, 20.0, 1.5), (0.0, 10.0, 20.0, 1.0), (0.0, 88.0, 2.5, 1.0)]
+    _ = ask("a", create_design(samples.from_radii(rows)))
+    for (rays, arrived) in [(1955, "[39,41]"), (1960, "[40,41]")] {
+      blur = `{"id":3,"call":"blur","design":1,"angles":[0,10],"rays":` + "{rays}}"
+      expect ask("a", blur).contains(`"arrived_by_angle":` + arrived)
+    }
+
+    expect ask("a", brief_study(`"angles":[0,10],"rays":1955`)) == too_few_rays(0.0, 39)
+    lines = send("a", [brief_study(`"angles":[0,10],"rays":1960`)])
+    expect lines.map(kind) == ["started", "ranking", "finished"] and number(lines[0], "study") == 1
+  })
+}
+
+test "39 rays are too few even if all arrive, or no light is asked for" with scenarios {
+  with_server(() => {
+    _ = ask("a", create([front, back.replace("10", "11")]))
+    expect ask("a", brief_study(`"rays":39`)) == too_few_rays(0.0, 39)
+    expect ask("a", brief_study(`"rays":39,"min_light_percent":0`)) == too_few_rays(0.0, 39)
+
+    // A tie goes to the first angle listed, and a bad call is told so first.
+    expect ask("a", brief_study(`"rays":39,"angles":[-1.5,0,1]`)) == too_few_rays(-1.5, 39)
+    expect ask("a", brief_study(`"rays":39`).replace(`[{}]`, `[{},{},{}]`))
+      .contains(`"code":"bad_call"`)
+  })
+}
+
+test "a design is only said to have no focus if enough rays get through" with scenarios {
+  with_server(() => {
+    _ = ask("a", create([front.replace("0.02", "-0.02"), back.replace("10", "11")]))
+    expect ask("a", brief_study(`"rays":256`)).contains(`"code":"no_focus"`)
+    expect ask("a", brief_study(`"rays":39`)) == too_few_rays(0.0, 39)
+  })
+}
+
+type Slants = List<i8> where 1 <= it.size <= 8
+
+test "a study is refused exactly when a blur counts under 40 at some angle" (
+  iris: u8,
+  slants: Slants,
+) with scenarios {
+  // From none of the 100 rays to all of them get through.
+  opening = 0.1 + F64(iris) / 20.0
+  design = samples.from_radii([(50.0, 3.0, 10.0, 1.5), (0.0, 10.0, opening, 1.0)])
+  angles = slants.map(slant => F64(slant) / 2.0)
+  beam = `"rays":100,"angles":` + json.encode(angles)
+  with_server(() => {
+    _ = ask("a", create_design(design))
+    blur = json.parse(ask("a", `{"id":3,"call":"blur","design":1,` + beam + "}"))
+    counts = blur.at("arrived_by_angle").items().map(count => count.int())
+    fewest = counts.min() else panic("there is no angle")
+    lines = send("a", [brief_study(beam)])
+    if fewest < 40 {
+      expect lines == [too_few_rays(angles[counts.find(fewest) else panic("it's there")], fewest)]
+    } else {
+      expect lines.map(kind) == ["started", "ranking", "finished"]
+    }
+  })
+}
+
 type Few = Int where 1 <= it <= 3
 data StudyOrder { handle: Few, seed: Int, trials: Few, report_every: Few, is_front_sloppy: Bool }
 type Action = create(Few) | release(Few) | focus(Few) | blur(Few) | study(StudyOrder)

@@ -91,3 +91,9 @@ test "an iris that is a little off center doesn't make a lens too dark" {
       .count(one => one.verdict is :too_dark)
     == 0
 }
+
+test "an imagined lens may pass with fewer arrivals than its design needs" {
+  plan = plan_for(samples.singlet(), Tolerances { decenter: 0.4 }, within(1.0))
+  trials = List.filled_by(100, number => plan.run_trial(number))
+  expect trials.any(one => one.verdict is :passed and one.rays.arrived < 40)
+}
