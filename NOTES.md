@@ -36,6 +36,8 @@
 - Each imagined lens gets a beam that covers its own first surface, and its light is the share of
   that beam which arrives. That ignores how much larger or smaller a tilt makes the surface look,
   which is under 2% for a tilt of 1 degree at an angle of 45, but about 10% at 80.
+- Moving a stop lets the same number of rays through, while it stays inside the beam. The rays follow
+  it paraxially, so strong aberration can still gain or lose one at its edge.
 - Each surface's errors are independent, even for the two sides of one glass. A gap's error moves all
   the later surfaces. An index of exactly 1 is air, and has no error.
 - With the same seed, a longer study begins with a shorter one's trials, and changing one tolerance

@@ -161,6 +161,8 @@ Only tested:
   such as a ball and a prism.
 - That a beam covers the first surface evenly, at any angle and with any errors. It's compared with
   the cosine law of illumination.
+- That moving a stop lets the same number of rays through, even if it isn't the smallest opening or
+  lies beyond a focus. That's tested along the axis, in lenses with little aberration.
 - That a trial draws its errors from the whole seed and its own number, evenly and independently.
 - Reading calls, with their defaults, and writing and sending replies. That includes `share_passed`,
   and the `id` on an error or on a study's later replies. The whole server is compared with a plain

@@ -142,6 +142,39 @@ test "moving a lens's stop doesn't change how much light it lets through" (
     == beam.shine_through(Lens.new(design)).rays
 }
 
+// The beam is so thin that it has next to no aberration, and narrows to a point 4000 mm inside the
+// glass. Three irises stand on either side of that, so the stop often isn't the smallest of them.
+test "moving a stop doesn't change its light, wherever it stands among other irises" (
+  places: [i8; 3],
+  width: u8,
+  rays: u8,
+  move: (i8, i8),
+) {
+  stop = each(0..3)
+  offsets = places.map(place => 28.0 * F64(place) + if place < 0 { -400.0 } else { 400.0 })
+  depths = offsets.map(offset => 4000.0 + offset).sorted()
+  beam_widths = depths.map(depth => 0.1 * (depth / 4000.0 - 1.0).abs())
+
+  // The stop spans 21% to 34% of the beam, and the others leave it room to move by a tenth.
+  var surfaces: List<Surface> = [
+    Surface { curvature: 3.0 / 4000.0, gap: depths[0], opening: 0.1, index: 1.5 },
+  ]
+  for i, depth in depths {
+    share = if i == stop { pi / 15.0 + F64(width) / 2000.0 } else { 0.7 }
+    gap = (depths.get(i + 1) else depth) - depth
+    surfaces.push(Surface { curvature: 0.0, gap, opening: share * beam_widths[i], index: 1.5 })
+  }
+
+  design = Design { surfaces }
+  step = beam_widths[stop] / 1280.0
+  var errors = List.filled(4, Errors {})
+  errors[1 + stop] = Errors { decenter_x: step * F64(move.0), decenter_y: step * F64(move.1) }
+  beam = Beam.new(design, 300 + Int(rays), [0.0])
+  nominal = beam.shine_through(Lens.new(design)).rays
+  expect nominal.arrived > 0
+  expect beam.shine_through(Lens.with_errors(design, errors)).rays == nominal
+}
+
 test "a fisheye sees out to 80 degrees, however wide its front opening is" {
   fisheye = samples.from_radii([
     (30.0, 2.0, each(40.0, 48.0, 56.0, 59.0), 1.6),

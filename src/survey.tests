@@ -1,4 +1,4 @@
-import ./beam { Beam }
+import ./beam { Beam, RaysPerAngle }
 import ./design { Design }
 import ./samples
 import ./spot
@@ -113,4 +113,44 @@ test "a cover glass that is wider than the light needs can be off center at no c
   tolerances = List.filled_by(8, i => Tolerances { decenter: if i == 0 { 1.0 } else { 0.0 } })
   expect ranked(plan_for(design, tolerances))
     .all(entry => not entry.ruins_lens and entry.blur_growth < 1e-12)
+}
+
+// Expects that surface 2, an iris, can be this far off center with no lens lost.
+fn expect_harmless_iris(
+  rows: [(F64, F64, F64, F64)],
+  rays: RaysPerAngle,
+  arrived: Int,
+  decenter: F64,
+) {
+  design = samples.from_radii(rows)
+  tolerances =
+    List.filled_by(rows.size, i => Tolerances { decenter: if i == 2 { decenter } else { 0.0 } })
+  goal = Goal { max_blur: 1.0, min_light_percent: 95 }
+  plan = Plan.of(design, Beam.new(design, rays, [0.0]), tolerances, 1, goal)
+  expect plan.nominal_arrivals == [arrived]
+
+  verdicts = List.filled_by(1000, number => plan.run_trial(number).verdict)
+  expect verdicts.count(verdict => verdict is :passed) == 1000
+  expect ranked(plan).all(entry => not entry.ruins_lens)
+}
+
+test "an iris can be off center though a later opening is smaller" {
+  rows = [
+    (50.0, 3.0, 20.0, 1.5),
+    (0.0, 10.0, 20.0, 1.0),
+    (0.0, 78.0, 4.0, 1.0),
+    (0.0, 10.0, 3.0, 1.0),
+  ]
+  expect_harmless_iris(rows, rays: 1000, arrived: 52, decenter: 1.0)
+}
+
+test "an iris can be off center though it lies beyond a focus" {
+  rows = [
+    (50.0, 3.0, 20.0, 1.5),
+    (0.0, 148.0, 20.0, 1.0),
+    (0.0, 50.0, 2.0, 1.0),
+    (25.0, 3.0, 20.0, 1.5),
+    (0.0, 98.0, 20.0, 1.0),
+  ]
+  expect_harmless_iris(rows, rays: 1100, arrived: 44, decenter: 0.5)
 }
