@@ -1,17 +1,7 @@
 # Notes
 
 ## Open questions about the spec
-- **Are handles shared between clients, or kept after a disconnect?** The spec doesn't say. Here a
-  handle belongs to its connection and ends with it, as a file descriptor does. So nobody can see or
-  release someone else's design, and a client that vanishes leaves nothing behind.
-- **What does it take to pass?** The spec only speaks of blur. But a lens that loses most of its
-  rays has a small blur, so here it also has to keep most of the light that the design lets through.
-- **Does color matter?** The spec gives each glass one strength, so there is one wavelength.
-- **Should a lens that can't be made be refused or failed?** Here it isn't. A biconvex lens 10 mm
-  wide and 0.01 mm thick, whose faces cross, gets a blur, and passes even where an error makes its
-  thickness negative. A check would have to allow an iris that is listed inside a curved surface.
-- **Should the two sides of one glass move together?** Here each surface has its own errors, so a
-  study can't describe a well-made element that is mounted off center.
+None.
 
 ## Rules that must always hold
 1. Every ray that is launched is counted exactly once: as arrived, blocked or internally reflected.
@@ -30,7 +20,7 @@
 - A ray is blocked if it misses a surface, meets it outside its opening or on the far half of its
   sphere, or is bent away from the sensor. The sensor has no edge. Only total reflection counts.
 - Rays meet the surfaces in the order listed, even where two surfaces cross or an error makes a gap
-  negative. Nothing checks that a design's glass could be ground.
+  negative.
 - At a steep angle, a convex first surface bulges out beyond its rim. The beam is widened to cover
   it, so some rays miss the lens and count as blocked.
 - Each imagined lens gets a beam that covers its own first surface, and its light is the share of
@@ -38,8 +28,7 @@
   which is under 2% for a tilt of 1 degree at an angle of 45, but about 10% at 80.
 - Moving a stop lets the same number of rays through, while it stays inside the beam. The rays follow
   it paraxially, so strong aberration can still gain or lose one at its edge.
-- Each surface's errors are independent, even for the two sides of one glass. A gap's error moves all
-  the later surfaces. An index of exactly 1 is air, and has no error.
+- A gap's error moves all the later surfaces. An index of exactly 1 is air, and has no error.
 - With the same seed, a longer study begins with a shorter one's trials, and changing one tolerance
   leaves the other errors as they were.
 - A trial with no best focus counts as too blurred. One with under three arrivals at some angle

@@ -53,7 +53,8 @@ replies of studies come in between. Lengths are in millimeters, and angles in de
 | `study` | see below | `started`, `ranking`, any number of `progress`, and `finished` |
 | `cancel` | `study`, the number from `started` | `canceled`, after the study's replies end with `stopped` |
 
-Handles and studies belong to their connection, which can have 256 and 16 of them at a time.
+Handles and studies belong to their connection, which can have 256 and 16 of them at a time. They end
+with it.
 
 ### Designs
 A design has 1 to 64 spherical or flat surfaces, in the order that light meets them, starting in air.
@@ -65,7 +66,11 @@ A design has 1 to 64 spherical or flat surfaces, in the order that light meets t
 | `opening` | the clear diameter, which can't be wider than the sphere | 0.001 to 10,000 |
 | `index` | the refractive index of what fills the gap, where 1 is air | 1 to 5 |
 
-For an iris, list a flat surface with air on both sides.
+For an iris, list a flat surface with air on both sides. There is one wavelength, so a glass has one
+index.
+
+Nothing checks for crossed faces or a negative thickness, in a design or in an imagined lens. A lens
+that can't be made is neither refused nor failed for that.
 
 ### Blur
 For each of 1 to 8 `angles` from the axis (-89 to 89, by default `[0]`), a parallel beam of `rays`
@@ -92,7 +97,8 @@ rays don't converge behind the lens.
 
 An entry of `tolerances` may have a `curvature` (up to 1), `gap` (100), `index` (0.5), `decenter`
 (100) and `tilt` (10). Each is 0 if it's left out. Every error is drawn evenly from minus to plus its
-tolerance, and decenter and tilt are drawn once for x and once for y.
+tolerance, and decenter and tilt are drawn once for x and once for y. Each surface has its own errors,
+even the two sides of one glass, so a study can't describe a well-made element that is badly mounted.
 
 `progress`, `finished` and `stopped` have the running totals: `tried`, `passed`, `too_blurred`,
 `too_dark`, `share_passed` (once a lens has been tried) and `rays`.
