@@ -15,19 +15,27 @@ None.
 9. A ranking never puts a surface ahead of one that needs more care.
 10. A study starts only if at least 40 rays get through my design at every angle, and is never
     refused as `too_few_rays` when they do.
+11. Aiming changes where my rays are spent, and never what is measured. An aimed `blur` gives the
+    light and the blur that the wide beam would with unlimited rays, apart from sampling.
+12. A lens that has lost more light than I allow never passes because its beam was aimed.
+13. A call without `aim` gives the numbers that it gave before there was aiming.
 
 ## Other rules that a user would notice
 - A ray is blocked if it misses a surface, meets it outside its opening or on the far half of its
   sphere, or is bent away from the sensor. The sensor has no edge. Only total reflection counts.
 - Rays meet the surfaces in the order listed, even where two surfaces cross or an error makes a gap
   negative.
-- At a steep angle, a convex first surface bulges out beyond its rim. The beam is widened to cover
-  it, so some rays miss the lens and count as blocked.
-- Each imagined lens gets a beam that covers its own first surface, and its light is the share of
-  that beam which arrives. That ignores how much larger or smaller a tilt makes the surface look,
-  which is under 2% for a tilt of 1 degree at an angle of 45, but about 10% at 80.
-- Moving a stop lets the same number of rays through, while it stays inside the beam. The rays follow
-  it paraxially, so strong aberration can still gain or lose one at its edge.
+- At a steep angle, a convex first surface bulges out beyond its rim. The wide beam is widened to
+  cover it, so some rays miss the lens and count as blocked.
+- Without `aim`, each imagined lens gets a beam that covers its own first surface, and its light is
+  the share of that beam which arrives. That ignores how much larger or smaller a tilt makes the
+  surface look, which is under 2% for a tilt of 1 degree at an angle of 45, but about 10% at 80. An
+  aimed study compares areas, so it counts that.
+- Without `aim`, moving a stop lets the same number of rays through, while it stays inside the beam.
+  The rays follow it paraxially, so strong aberration can still gain or lose one at its edge.
+- An imagined lens is aimed at through the surface that is its design's stop, even if its errors
+  make another opening the narrowest.
+- Aiming finds no light that the wide beam lacks, such as what a concave first surface's rim shades.
 - A gap's error moves all the later surfaces. An index of exactly 1 is air, and has no error.
 - With the same seed, a longer study begins with a shorter one's trials, and changing one tolerance
   leaves the other errors as they were.
