@@ -31,7 +31,7 @@ These are the replies, with some fields and digits left out. The release may com
 the study, which carries on.
 
     {"type":"created","id":1,"design":1}
-    {"type":"focus","id":2,"focal_length":100,"back_focus":98}
+    {"type":"focus","id":2,"focal_length":100,"back_focus":98,"stop":0,"f_number":10}
     {"type":"blur","id":3,…,"at_best_focus":{"distance":97.8059,"blur":0.00243,…}}
     {"type":"started","id":4,"study":1,"nominal_blur":0.00243}
     {"type":"released","id":5,"design":1}
@@ -48,7 +48,7 @@ replies of studies come in between. Lengths are in millimeters, and angles in de
 |-|-|-|
 | `create` | `surfaces` | `created`, with the handle in `design` |
 | `release` | `design` | `released` |
-| `focus` | `design` | `focus`, with the paraxial `focal_length` and `back_focus`, or else `afocal` |
+| `focus` | `design` | `focus`, with the paraxial `focal_length`, `back_focus`, `stop` and `f_number`, or else `afocal` |
 | `blur` | `design`, and optionally `rays` and `angles` | `blur` |
 | `study` | see below | `started`, `ranking`, any number of `progress`, and `finished` |
 | `cancel` | `study`, the number from `started` | `canceled`, after the study's replies end with `stopped` |
@@ -68,6 +68,10 @@ A design has 1 to 64 spherical or flat surfaces, in the order that light meets t
 
 For an iris, list a flat surface with air on both sides. There is one wavelength, so a glass has one
 index.
+
+The `stop` is the surface, numbered from 0, whose opening lets the narrowest level paraxial beam into
+the lens (the first, in a tie). The `f_number` is the focal length, without its sign, over that beam's
+diameter.
 
 Nothing checks for crossed faces or a negative thickness, in a design or in an imagined lens. A lens
 that can't be made is neither refused nor failed for that.

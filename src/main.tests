@@ -48,7 +48,8 @@ test "focus answers for the design that a handle names" with scenarios {
   with_server(() => {
     _ = send("a", [create([front, back]), create([back])])
     focus_first = `{"id":3,"call":"focus","design":1}`
-    expect ask("a", focus_first) == `{"type":"focus","id":3,"focal_length":100,"back_focus":98}`
+    expect ask("a", focus_first)
+      == `{"type":"focus","id":3,"focal_length":100,"back_focus":98,"stop":0,"f_number":10}`
     expect ask("a", `{"id":4,"call":"focus","design":2}`) == `{"type":"afocal","id":4}`
 
     _ = ask("a", release_first)

@@ -7,6 +7,8 @@ const least_power = 1e-12
 pub data Focus {
   focal_length: F64,  // negative if the lens diverges
   back_focus: F64,    // from the last surface to the focal point, and negative if that's virtual
+  stop: Int,          // the stop's position in the design, from 0
+  f_number: F64,
 }
 
 // The path of a ray that comes in level, at a height of 1.
@@ -30,16 +32,21 @@ fn LevelRay.through(design: Design) -> LevelRay {
 
 // Returns none if the design is afocal, as a window or a telescope is.
 pub fn focus(design: Design) -> Focus? {
+  claim if result is some(found) { found.stop == stop(design).surface }
+
   LevelRay { heights, descent } = LevelRay.through(design)
   if descent.abs() < least_power { return none }
 
   last = design.surfaces.size - 1
   back_focus = heights[last] * design.surfaces[last].index / descent
-  Focus { focal_length: 1.0 / descent, back_focus }
+  focal_length = 1.0 / descent
+  Stop { surface, scale } = stop(design)
+  beam_width = design.surfaces[surface].opening / scale.abs()
+  Focus { focal_length, back_focus, stop: surface, f_number: focal_length.abs() / beam_width }
 }
 
-// The surface whose opening lets the narrowest beam through. Moving a ray by 1 mm as it comes in
-// moves it by `scale` there.
+// The first surface whose opening lets the narrowest beam through. Moving a ray by 1 mm as it comes
+// in moves it by `scale` there.
 pub data Stop { surface: Int, scale: F64 }
 
 pub fn stop(design: Design) -> Stop {

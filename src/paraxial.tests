@@ -1,5 +1,7 @@
 import ./design { Surface }
+import ./lens { Lens, Ray }
 import ./samples
+import ./vector { Vector }
 
 fn focus_of(design: Design) -> Focus { focus(design) else panic("the design is afocal") }
 
@@ -41,7 +43,7 @@ test "the most extreme design doesn't overflow" {
   })
 
   found = focus_of(Design { surfaces })
-  expect found.focal_length < 0.0 and found.back_focus.is_finite()
+  expect found.focal_length < 0.0 and found.back_focus.is_finite() and found.f_number.is_finite()
 }
 
 // Images a distant point through one surface after another, by Gauss's formula.
@@ -68,4 +70,50 @@ test "a design is afocal once its focal length is over 10^12 mm" {
   sign = each(-1.0, 1.0)
   expect focus(samples.from_radii([(sign * 0.99e12, 1.0, 10.0, 2.0)])) is not none
   expect focus(samples.from_radii([(sign * 1.01e12, 1.0, 10.0, 2.0)])) is none
+}
+
+test "known lenses have their stops and f-numbers" {
+  cases = [
+    (samples.singlet(), 0, 10.0),
+    (samples.from_radii([(-50.0, 3.0, 10.0, 1.5), (0.0, 98.0, 11.0, 1.0)]), 0, 10.0),
+    (samples.double_gauss(5.4), 5, 11.053),
+    (samples.double_gauss(20.0), 5, 2.984),
+    (samples.double_gauss(60.0), 4, 2.248),
+    (samples.fisheye(3.0), 4, 2.390),
+  ]
+  for (design, surface, f_number) in cases {
+    found = focus_of(design)
+    expect found.stop == surface and found.f_number.is_near(f_number, 0.0005)
+  }
+}
+
+test "of two openings that let the same beam in, the first is the stop" {
+  rows = [(0.0, 1.0, 9.0, 1.0), (0.0, 1.0, 8.0, 1.0), (50.0, 3.0, 8.0, 1.5)]
+  expect focus_of(samples.from_radii(rows)).stop == 1
+}
+
+// With its openings shrunk, real rays through a design are paraxial.
+test "the f-number's beam gets through, and the stop blocks a wider one" (
+  rows: [(i8, u8, u8, u8); 4],
+) {
+  design = Design {
+    surfaces: samples.wild(rows).surfaces
+      .map(each => Surface { ..each, opening: each.opening / 3e3 }),
+  }
+
+  found = focus(design) else return
+  radius = found.focal_length.abs() / found.f_number / 2.0
+  lens = Lens.new(design)
+  expect lens.trace(level_ray(0.999 * radius)) is :arrived(_)
+
+  var only_stop = copy lens
+  for i in 0..4 {
+    if i != found.stop { only_stop.faces[i].opening = 10.0 }
+  }
+
+  expect only_stop.trace(level_ray(1.001 * radius)) is :blocked
+}
+
+fn level_ray(y: F64) -> Ray {
+  Ray { point: Vector { x: 0.0, y, z: 0.0 }, direction: Vector { x: 0.0, y: 0.0, z: 1.0 } }
 }

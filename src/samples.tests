@@ -51,6 +51,21 @@ pub fn double_gauss(iris: Diameter) -> Design {
   ])
 }
 
+// With an iris of 3 mm, this is at f/2.4.
+pub fn fisheye(iris: Diameter) -> Design {
+  from_radii([
+    (30.0, 2.0, 52.0, 1.8),
+    (12.0, 9.0, 23.8, 1.0),
+    (25.0, 1.5, 22.0, 1.8),
+    (6.0, 9.0, 11.8, 1.0),
+    (0.0, 1.0, iris, 1.0),
+    (30.0, 3.0, 9.0, 1.7),
+    (-8.0, 0.2, 9.0, 1.0),
+    (14.0, 3.0, 11.0, 1.7),
+    (-30.0, 12.0, 11.0, 1.0),
+  ])
+}
+
 // Turns generated numbers into a design with steep curves, which loses many of its rays.
 pub fn wild(rows: [(i8, u8, u8, u8)]) -> Design {
   from_radii(rows.map(((bend, gap, opening, glass)) => {
