@@ -81,11 +81,13 @@ For each of 1 to 8 `angles` from the axis (-89 to 89, by default `[0]`), a paral
 rays (3 to 10,000, by default 256) covers the first surface evenly. The reply has:
 - `rays`: how many were `launched`, and how many `arrived`, were `blocked` or were `reflected`.
 - `arrived_by_angle`. If an iris lets few through, launch more.
+- `light_by_angle`: the area of the incoming light that arrives, in square millimeters, measured
+  square to the beam. It's 0 where nothing arrives.
 - `at_sensor` and `at_best_focus`, each with the sensor's `distance` from the last surface, the
   `blur` and the `blur_by_angle`. A blur is the RMS distance of the rays from the center of their
   own angle's spot. The best focus is the one flat plane with the least blur over all the angles.
 
-Both are null if fewer than three rays arrive at some angle. `at_best_focus` is also null if the
+Both spots are null if fewer than three rays arrive at some angle. `at_best_focus` is also null if the
 rays don't converge behind the lens.
 
 ### Studies

@@ -4,14 +4,11 @@ import ./design { Design }
 import ./lens { Fate, Lens, Ray }
 import ./outline { Outline, Rim }
 import ./paraxial { Stop }
-import ./vector { Vector }
+import ./vector { Point, Vector }
 
 pub type RaysPerAngle = Int where 3 <= it <= 10_000, "must be 3 to 10000"
 pub type FieldAngle = F64 where -89.0 <= it <= 89.0, "must be -89 to 89"  // degrees from the axis
 pub type FieldAngles = List<FieldAngle> where 1 <= it.size <= 8, "must have 1 to 8 angles"
-
-// A ray's place across its beam, in a disc of radius 1.
-pub data Point { x: F64, y: F64 }
 
 // One ray goes through each point in each direction.
 pub data Beam {
@@ -48,12 +45,29 @@ pub fn Beam.new(design: Design, rays: RaysPerAngle, angles: FieldAngles) -> Beam
 
 pub fn Beam.size(self) -> Int { @points.size * @directions.size }
 
-// Returns a point on each ray from one direction. A distant light fills an opening wherever it is,
-// so the rays are spread over the first face as it was made, and not as it was designed.
-fn Beam.aimed_at(self, lens: Lens, direction: Vector) -> List<Vector> {
+// Where the rays from one direction are launched.
+data Launch {
+  points: List<Vector>,  // one on each ray
+  area: F64,             // that they're spread over, measured square to the beam
+}
+
+// A distant light fills an opening wherever it is, so the rays are spread over the first face as it
+// was made, and not as it was designed.
+fn Beam.launch(self, lens: Lens, direction: Vector) -> Launch {
+  claim result.points.size == @points.size
+
+  outline = Outline.of(lens.faces[0], direction)
+  Launch {
+    points: @wide_pattern(lens, outline).map(point => outline.at(point)),
+    area: outline.area(),
+  }
+}
+
+// Returns points that cover the whole outline.
+fn Beam.wide_pattern(self, lens: Lens, outline: Outline) -> List<Point> {
   claim result.size == @points.size
 
-  Outline { center, wide, tall } = Outline.of(lens.faces[0], direction)
+  Outline { center, wide, tall } = outline
 
   // The pattern moves with the stop, or chance would change how many rays get through a small one.
   // Those that then lie outside the outline are mirrored into the part that has none.
@@ -63,8 +77,7 @@ fn Beam.aimed_at(self, lens: Lens, direction: Vector) -> List<Vector> {
   @points.map(point => {
     moved = Point { x: point.x + shift.x, y: point.y + shift.y }
     is_inside = moved.x * moved.x + moved.y * moved.y < 1.0
-    Point { x, y } = if is_inside { moved } else { Point { x: -point.x, y: -point.y } }
-    center.plus(wide.times(x)).plus(tall.times(y))
+    if is_inside { moved } else { Point { x: -point.x, y: -point.y } }
   })
 }
 
@@ -87,7 +100,14 @@ pub fn RayCounts.plus(self, other: RayCounts) -> RayCounts {
 }
 
 // What became of the rays from one field angle.
-pub data Bundle { rays: RayCounts, arrivals: List<Ray> }
+pub data Bundle {
+  rays: RayCounts,
+  arrivals: List<Ray>,
+  area: F64,  // that the rays were spread over, measured square to the beam
+}
+
+// Returns the area of the incoming light that arrives.
+pub fn Bundle.light(self) -> F64 { @area * F64(@rays.arrived) / F64(@rays.launched) }
 
 // What became of a whole beam.
 pub data Light { rays: RayCounts, bundles: List<Bundle> }
@@ -99,12 +119,12 @@ pub fn Beam.shine_through(self, lens: Lens) -> Light {
   claim result.rays.reflected == result.bundles.sum(bundle => bundle.rays.reflected)
   claim result.bundles.size == @directions.size
   claim every i, bundle in result.bundles {
-    identical(bundle, trace_bundle(lens, @aimed_at(lens, @directions[i]), @directions[i]))
+    identical(bundle, trace_bundle(lens, @launch(lens, @directions[i]), @directions[i]))
   }
 
   var rays = RayCounts {}, bundles = List<Bundle>()
   for direction in @directions {
-    bundle = trace_bundle(lens, @aimed_at(lens, direction), direction)
+    bundle = trace_bundle(lens, @launch(lens, direction), direction)
     rays = rays.plus(bundle.rays)
     bundles.push(bundle)
   }
@@ -112,7 +132,9 @@ pub fn Beam.shine_through(self, lens: Lens) -> Light {
   Light { rays, bundles }
 }
 
-fn trace_bundle(lens: Lens, points: [Vector], direction: Vector) -> Bundle {
+fn trace_bundle(lens: Lens, launch: Launch, direction: Vector) -> Bundle {
+  spec points = launch.points
+  claim identical(result.area, launch.area)
   claim result.rays.adds_up() and result.rays.launched == points.size
   claim result.rays.arrived == result.arrivals.size
   claim result.rays.blocked
@@ -125,7 +147,7 @@ fn trace_bundle(lens: Lens, points: [Vector], direction: Vector) -> Bundle {
   }))))
 
   var arrivals = List<Ray>(), blocked = 0, reflected = 0
-  for point in points {
+  for point in launch.points {
     match lens.trace(Ray { point, direction }) {
       :arrived(ray) => arrivals.push(ray)
       :blocked => blocked += 1
@@ -133,8 +155,8 @@ fn trace_bundle(lens: Lens, points: [Vector], direction: Vector) -> Bundle {
     }
   }
 
-  rays = RayCounts { launched: points.size, arrived: arrivals.size, blocked, reflected }
-  Bundle { rays, arrivals }
+  rays = RayCounts { launched: launch.points.size, arrived: arrivals.size, blocked, reflected }
+  Bundle { rays, arrivals, area: launch.area }
 }
 
 spec fn arrival(fate: Fate) -> Ray? {

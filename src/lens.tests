@@ -146,14 +146,6 @@ test "a sphere that is tilted about its center bends rays as before" {
   expect rolled.point.is_near(wanted.point) and rolled.direction.is_near(wanted.direction)
 }
 
-fn Vector.cross(self, other: Vector) -> Vector {
-  Vector {
-    x: @y * other.z - @z * other.y,
-    y: @z * other.x - @x * other.z,
-    z: @x * other.y - @y * other.x,
-  }
-}
-
 fn Vector.length(self) -> F64 { @dot(self).sqrt() }
 
 // Crosses one sphere by school geometry: from its center, and with Snell's law in angles.

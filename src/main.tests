@@ -74,7 +74,7 @@ test "blur is null if the rays are blocked" with scenarios {
     _ = ask("a", create([front, back.replace("10", "0.01")]))
     expect ask("a", `{"id":3,"call":"blur","design":1,"rays":10,"angles":[0,1]}`)
       == `{"type":"blur","id":3,"rays":{"launched":20,"arrived":0,"blocked":20,"reflected":0},`
-        + `"arrived_by_angle":[0,0],"at_sensor":null,"at_best_focus":null}`
+        + `"arrived_by_angle":[0,0],"light_by_angle":[0,0],"at_sensor":null,"at_best_focus":null}`
   })
 }
 

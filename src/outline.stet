@@ -1,6 +1,7 @@
 // How a face looks to a distant point of light, which says where rays have to be launched.
+import math { pi }
 import ./lens { Face }
-import ./vector { Vector }
+import ./vector { Point, Vector }
 
 // The circle at the edge of a face. `sine` and `cosine` are of the face's slope there, which is
 // positive if it's convex.
@@ -42,4 +43,13 @@ pub fn Outline.of(face: Face, direction: Vector) -> Outline {
     wide: side.minus(lean.times(flattening * lean.dot(side))),
     tall: up.minus(lean.times(flattening * lean.dot(up))),
   }
+}
+
+pub fn Outline.at(self, point: Point) -> Vector {
+  @center.plus(@wide.times(point.x)).plus(@tall.times(point.y))
+}
+
+pub fn Outline.area(self) -> F64 {
+  normal = @wide.cross(@tall)
+  pi * normal.dot(normal).sqrt()
 }

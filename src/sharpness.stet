@@ -1,5 +1,5 @@
-// What blur and best focus mean, in terms of the rays that arrive. Claims hold spot.stet to these
-// definitions, so they share no code and no constant with it.
+// What light, blur and best focus mean, in terms of the rays that arrive. Claims hold spot.stet to
+// these definitions, so they share no code and no constant with it.
 //
 // `plane` is the z of the lens's last vertex, and a `distance` is measured from there.
 part proofs/sharpness
@@ -10,6 +10,11 @@ import ./spot { Spot, Stray }
 
 pub spec fn is_measurable(light: Light) -> Bool {
   every bundle in light.bundles { bundle.arrivals.size >= 3 }
+}
+
+// Each ray stands for an equal part of the area that its bundle was spread over.
+pub spec fn arriving_area(bundle: Bundle) -> F64 {
+  bundle.area * F64(bundle.rays.arrived) / F64(bundle.rays.launched)
 }
 
 // Where a ray crosses the plane, and its slopes.

@@ -131,6 +131,7 @@ pub fn Image.best_spot(self) -> Spot? {
 pub data Measurement {
   rays: RayCounts,
   arrived_by_angle: List<Int>,
+  light_by_angle: List<F64>,  // in square millimeters
   at_sensor: Spot?,
   at_best_focus: Spot?,
 }
@@ -148,6 +149,7 @@ pub fn measure(design: Design, beam: Beam) -> Measurement {
   Measurement {
     rays: light.rays,
     arrived_by_angle: light.bundles.map(bundle => bundle.rays.arrived),
+    light_by_angle: light.bundles.map(bundle => bundle.light()),
     at_sensor: image?.spot_at(design.surfaces[design.surfaces.size - 1].gap),
     at_best_focus: image?.best_spot(),
   }
@@ -162,6 +164,7 @@ spec fn Measurement.describes(self, design: Design, light: Light, plane: F64) ->
 
   @rays == light.rays
     and @arrived_by_angle == light.bundles.map(bundle => bundle.rays.arrived)
+    and identical(@light_by_angle, light.bundles.map(bundle => sharpness.arriving_area(bundle)))
     and is_spot_at(@at_sensor, light, plane, sensor)
     and is_spot_at(@at_best_focus, light, plane, best_focus(light, plane))
 }

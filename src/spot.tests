@@ -1,4 +1,5 @@
-import ./beam { FieldAngles }
+import math { pi }
+import ./beam { FieldAngle, FieldAngles }
 import ./samples
 
 fn measured(design: Design, angles: FieldAngles = [0.0]) -> Measurement {
@@ -57,6 +58,7 @@ test "there is no blur if one angle is dark" {
   found = measured(samples.triplet(), [0.0, 70.0])
   expect found.arrived_by_angle[0] > 100 and found.arrived_by_angle[1] == 0
   expect found.at_sensor is none and found.at_best_focus is none
+  expect found.light_by_angle[0] > 50.0 and found.light_by_angle[1] == 0.0
 }
 
 test "any design's spots are finite" (rows: [(i8, u8, u8, u8); 3], angle: beam.FieldAngle) {
@@ -116,4 +118,18 @@ test "it takes three arrivals to measure a blur" {
   expect found.arrived_by_angle == [arrivals]
   expect (found.at_sensor is not none) == (arrivals == 3)
   expect (found.at_best_focus is not none) == (arrivals == 3)
+}
+
+test "a singlet takes the light of its opening, as it looks from each angle" {
+  design = samples.from_radii([(50.0, 3.0, 10.0, 1.5), (0.0, 98.0, 11.0, 1.0)])
+  light = measured(design, [0.0, 5.0]).light_by_angle
+  expect light[0].is_near(78.54, 0.005) and light[1].is_near(78.24, 0.005)
+}
+
+test "a dome's light is the area of its silhouette, though the beam is wider" {
+  // That's half of a circle, and half of the ellipse that its rim looks like.
+  dome = samples.from_radii([(5.0, 1.0, 10.0, 1.0)])
+  angle: FieldAngle = each(0.0, 20.0, 60.0, 89.0)
+  light = measure(dome, Beam.new(dome, 10_000, [angle])).light_by_angle[0]
+  expect light.is_near(25.0 * pi * (1.0 + angle.to_radians().cos()) / 2.0, 0.2)
 }

@@ -16,4 +16,15 @@ pub fn Vector.times(self, factor: F64) -> Vector {
 
 pub fn Vector.dot(self, other: Vector) -> F64 { @x * other.x + @y * other.y + @z * other.z }
 
+pub fn Vector.cross(self, other: Vector) -> Vector {
+  Vector {
+    x: @y * other.z - @z * other.y,
+    y: @z * other.x - @x * other.z,
+    z: @x * other.y - @y * other.x,
+  }
+}
+
 pub fn Vector.normalized(self) -> Vector { @times(1.0 / @dot(self).sqrt()) }
+
+// A ray's place across its beam, in a disc of radius 1.
+pub data Point { x: F64, y: F64 }
