@@ -28,3 +28,12 @@ pub fn Vector.normalized(self) -> Vector { @times(1.0 / @dot(self).sqrt()) }
 
 // A ray's place across its beam, in a disc of radius 1.
 pub data Point { x: F64, y: F64 }
+
+pub fn Point.plus(self, other: Point) -> Point { Point { x: @x + other.x, y: @y + other.y } }
+
+pub fn Point.minus(self, other: Point) -> Point { Point { x: @x - other.x, y: @y - other.y } }
+
+pub fn Point.times(self, factor: F64) -> Point { Point { x: @x * factor, y: @y * factor } }
+
+// This is positive if `other` lies counterclockwise of this point, around the origin.
+pub fn Point.cross(self, other: Point) -> F64 { @x * other.y - @y * other.x }
