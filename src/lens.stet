@@ -101,8 +101,32 @@ pub fn Lens.trace(self, launched: Ray) -> Fate {
 
 // Each test is written so that a NaN fails it.
 inline fn Face.cross(self, ray: Ray) -> Fate {
+  Meeting { cos_in_squared, hit, sag, cos_out_squared, bent } = @meet(ray)
+  if not (cos_in_squared > 0.0) { return :blocked }  // It misses the sphere.
+
+  is_on_near_half = @curvature * sag <= 1.0
+  is_in_opening = 4.0 * (hit.dot(hit) - sag * sag) <= @opening * @opening
+  if not (is_on_near_half and is_in_opening) { return :blocked }
+  if cos_out_squared < 0.0 { return :reflected }
+  if not (bent.direction.z > 0.0) { return :blocked }  // It has turned away from the sensor.
+
+  :arrived(bent)
+}
+
+// Where a ray meets a face, and how it's bent, whether or not it gets through.
+pub data Meeting {
+  cos_in_squared: F64,   // negative if the ray misses the sphere
+  hit: Vector,           // measured from the vertex
+  sag: F64,              // how far that is along the axis
+  cos_out_squared: F64,  // negative if the ray is reflected
+  bent: Ray,
+}
+
+// A ray that misses or is reflected goes on as if it had grazed the face. So its path is close to
+// those of its neighbors that get through, which lets a search follow them together.
+pub inline fn Face.meet(self, ray: Ray) -> Meeting {
   // Starting from where the ray comes closest to the vertex keeps the quadratic below accurate,
-  // however long the gap was. `near` and `hit` are measured from the vertex.
+  // however long the gap was. `near` is measured from the vertex.
   start = ray.point.minus(@vertex)
   near = start.minus(ray.direction.times(start.dot(ray.direction)))
 
@@ -110,23 +134,19 @@ inline fn Face.cross(self, ray: Ray) -> Fate {
   offset = @curvature * near.dot(near) - 2.0 * @axis.dot(near)
   along_axis = @axis.dot(ray.direction)
   cos_in_squared = along_axis * along_axis - @curvature * offset
-  if not (cos_in_squared > 0.0) { return :blocked }  // It misses the sphere.
-
-  cos_in = cos_in_squared.sqrt()
+  cos_in = cosine(cos_in_squared)
   hit = near.plus(ray.direction.times(offset / (along_axis + cos_in)))
-  sag = @axis.dot(hit)
-  is_on_near_half = @curvature * sag <= 1.0
-  is_in_opening = 4.0 * (hit.dot(hit) - sag * sag) <= @opening * @opening
-  if not (is_on_near_half and is_in_opening) { return :blocked }
 
   // Snell's law
   cos_out_squared = 1.0 - @index_ratio * @index_ratio * (1.0 - cos_in_squared)
-  if cos_out_squared < 0.0 { return :reflected }
-
   normal = @axis.minus(hit.times(@curvature))
   direction = ray.direction.times(@index_ratio)
-    .plus(normal.times(cos_out_squared.sqrt() - @index_ratio * cos_in))
-  if not (direction.z > 0.0) { return :blocked }  // It has turned away from the sensor.
+    .plus(normal.times(cosine(cos_out_squared) - @index_ratio * cos_in))
 
-  :arrived(Ray { point: @vertex.plus(hit), direction })
+  bent = Ray { point: @vertex.plus(hit), direction }
+  Meeting { cos_in_squared, hit, sag: @axis.dot(hit), cos_out_squared, bent }
+}
+
+fn cosine(squared: F64) -> F64 {
+  if squared < 0.0 { 0.0 } else { squared.sqrt() }
 }

@@ -1,8 +1,12 @@
 // Designs that several modules' tests use.
+import ./approach { Approach }
 import ./beam { Beam }
 import ./design { Design, Diameter, Surface }
+import ./lens { Lens }
+import ./outline { Outline }
 import ./tolerance { Tolerances }
 import ./trial { Goal, Plan }
+import ./vector { Point, Vector }
 
 // Makes a design from rows of radius, gap, opening and index. A radius of 0 stands for flat.
 pub fn from_radii(rows: [(F64, F64, F64, F64)]) -> Design {
@@ -93,4 +97,24 @@ pub fn stopped_down(iris: Diameter) -> Design {
 
   surfaces[3].gap = 1.0
   Design { surfaces }
+}
+
+pub fn approach(lens: Lens, stop: Int, degrees: F64) -> Approach {
+  direction = Vector { x: 0.0, y: degrees.to_radians().sin(), z: degrees.to_radians().cos() }
+  Approach {
+    faces: lens.faces[..stop + 1],
+    outline: Outline.of(lens.faces[0], direction),
+    direction,
+  }
+}
+
+// Returns the points of a square grid that lie in a beam, which is this many of them wide.
+pub fn grid(width: Size) -> List<Point> {
+  List
+    .filled_by(width * width, i => {
+      Point { x: F64(2 * (i % width) + 1 - width), y: F64(2 * (i / width) + 1 - width) }.times(
+        1.0 / F64(width)
+      )
+    })
+    .filter(point => point.x * point.x + point.y * point.y < 1.0)
 }

@@ -1,0 +1,45 @@
+// The way from a distant point of light to a lens's stop, and how close a ray comes to being lost
+// on it.
+import ./lens { Face, Meeting, Ray }
+import ./outline { Outline }
+import ./vector { Point, Vector }
+
+pub data Approach {
+  faces: [Face],  // from the first to the stop
+  outline: Outline,
+  direction: Vector,
+}
+
+pub fn Approach.ray_at(self, point: Point) -> Ray {
+  Ray { point: @outline.at(point), direction: @direction }
+}
+
+// Returns how far a ray is from passing the stop. That's negative if it passes, and goes through 0
+// at the edge of the light, so that the edge can be found with few rays.
+pub fn Approach.excess(self, point: Point) -> F64 {
+  // The faces would take some rays from outside the outline, but the first one's rim shades those.
+  var ray = @ray_at(point), worst = point.x * point.x + point.y * point.y
+  for face in @faces {
+    if not (worst < 1.0) { break }
+
+    Passage { place, loss, bent } = Passage.of(face, ray)
+    worst = max(worst, max(place.dot(place), 1.0 + loss))
+    ray = bent
+  }
+
+  worst.sqrt() - 1.0
+}
+
+// How a ray fares at one face.
+pub data Passage {
+  place: Vector,  // from the face's axis, with a length of 1 at the edge of the opening
+  loss: F64,      // positive if the ray would be lost there, however wide the opening was
+  bent: Ray,
+}
+
+pub inline fn Passage.of(face: Face, ray: Ray) -> Passage {
+  Meeting { cos_in_squared, hit, sag, cos_out_squared, bent } = face.meet(ray)
+  leeway =
+    min(min(cos_in_squared, cos_out_squared), min(1.0 - face.curvature * sag, bent.direction.z))
+  Passage { place: hit.minus(face.axis.times(sag)).times(2.0 / face.opening), loss: -leeway, bent }
+}
