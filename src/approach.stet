@@ -22,8 +22,8 @@ pub fn Approach.excess(self, point: Point) -> F64 {
   for face in @faces {
     if not (worst < 1.0) { break }
 
-    Passage { place, loss, bent } = Passage.of(face, ray)
-    worst = max(worst, max(place.dot(place), 1.0 + loss))
+    Passage { place, radius, loss, bent } = Passage.of(face, ray)
+    worst = max(worst, max(place.dot(place) / (radius * radius), 1.0 + loss))
     ray = bent
   }
 
@@ -32,14 +32,19 @@ pub fn Approach.excess(self, point: Point) -> F64 {
 
 // How a ray fares at one face.
 pub data Passage {
-  place: Vector,  // from the face's axis, with a length of 1 at the edge of the opening
+  place: Vector,  // from the face's axis
+  radius: F64,    // of the opening, in the same units
   loss: F64,      // positive if the ray would be lost there, however wide the opening was
   bent: Ray,
 }
 
 pub inline fn Passage.of(face: Face, ray: Ray) -> Passage {
-  Meeting { cos_in_squared, hit, sag, cos_out_squared, bent } = face.meet(ray)
-  leeway =
-    min(min(cos_in_squared, cos_out_squared), min(1.0 - face.curvature * sag, bent.direction.z))
-  Passage { place: hit.minus(face.axis.times(sag)).times(2.0 / face.opening), loss: -leeway, bent }
+  Meeting { cos_in_squared, sag, cos_out_squared, bent, scaled_hit, scale, .. } = face.meet(ray)
+  least_cosine = min(cos_in_squared, cos_out_squared)
+  Passage {
+    place: scaled_hit.minus(face.axis.times(face.axis.dot(scaled_hit))),
+    radius: scale.abs() * face.opening / 2.0,
+    loss: max(-least_cosine, max(face.curvature * sag - 1.0, -bent.direction.z)),
+    bent,
+  }
 }

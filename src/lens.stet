@@ -101,7 +101,7 @@ pub fn Lens.trace(self, launched: Ray) -> Fate {
 
 // Each test is written so that a NaN fails it.
 inline fn Face.cross(self, ray: Ray) -> Fate {
-  Meeting { cos_in_squared, hit, sag, cos_out_squared, bent } = @meet(ray)
+  Meeting { cos_in_squared, hit, sag, cos_out_squared, bent, .. } = @meet(ray)
   if not (cos_in_squared > 0.0) { return :blocked }  // It misses the sphere.
 
   is_on_near_half = @curvature * sag <= 1.0
@@ -120,6 +120,10 @@ pub data Meeting {
   sag: F64,              // how far that is along the axis
   cos_out_squared: F64,  // negative if the ray is reflected
   bent: Ray,
+
+  // `hit` is `scaled_hit / scale`. These two stay finite as a ray turns to run along a flat face.
+  scaled_hit: Vector,
+  scale: F64,
 }
 
 // A ray that misses or is reflected goes on as if it had grazed the face. So its path is close to
@@ -135,7 +139,9 @@ pub inline fn Face.meet(self, ray: Ray) -> Meeting {
   along_axis = @axis.dot(ray.direction)
   cos_in_squared = along_axis * along_axis - @curvature * offset
   cos_in = cosine(cos_in_squared)
-  hit = near.plus(ray.direction.times(offset / (along_axis + cos_in)))
+  scale = along_axis + cos_in
+  hit = near.plus(ray.direction.times(offset / scale))
+  scaled_hit = near.times(scale).plus(ray.direction.times(offset))
 
   // Snell's law
   cos_out_squared = 1.0 - @index_ratio * @index_ratio * (1.0 - cos_in_squared)
@@ -144,7 +150,7 @@ pub inline fn Face.meet(self, ray: Ray) -> Meeting {
     .plus(normal.times(cosine(cos_out_squared) - @index_ratio * cos_in))
 
   bent = Ray { point: @vertex.plus(hit), direction }
-  Meeting { cos_in_squared, hit, sag: @axis.dot(hit), cos_out_squared, bent }
+  Meeting { cos_in_squared, hit, sag: @axis.dot(hit), cos_out_squared, bent, scaled_hit, scale }
 }
 
 fn cosine(squared: F64) -> F64 {

@@ -70,6 +70,12 @@ pub fn fisheye(iris: Diameter) -> Design {
   ])
 }
 
+// A lens with so much aberration that a ring of light is bent through its iris, around the central
+// patch. The ring shrinks as the iris nears the paraxial focus, at a gap of 34.67.
+pub fn ringed(iris: Diameter, gap: F64) -> Design {
+  from_radii([(20.0, 8.0, 30.0, 1.5), (0.0, gap, 30.0, 1.0), (0.0, 5.0, iris, 1.0)])
+}
+
 // Turns generated numbers into a design with steep curves, which loses many of its rays.
 pub fn wild(rows: [(i8, u8, u8, u8)]) -> Design {
   from_radii(rows.map(((bend, gap, opening, glass)) => {
