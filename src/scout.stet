@@ -3,10 +3,16 @@
 // The beam is cut into square cells, and nine rays scout each one. A cell is dropped if they're all
 // lost in the same way, by so much that the rays between them must be too. Otherwise it's cut into
 // four, until its light has been found.
+import math { pi }
 import ./approach { Approach, Passage }
 import ./vector { Point }
 
+// The first cells cover the beam, whose radius is 1, with a little to spare. They're off center so
+// that no design in round numbers has an edge that just touches a cell, which rounding would then
+// leave unsettled at any size.
 const cells_across = 8
+const first_step = 0.126
+const grid_center = Point { x: pi / 1000.0, y: pi / 700.0 }
 
 // A search that needs more cells than this is following a thin ring or a tangle of light. A double
 // Gauss takes about 100, and a fisheye 400, or 2,400 at 89 degrees.
@@ -45,8 +51,7 @@ pub fn search(approach: Approach) -> List<Glint>? {
   var cells = List.filled_by(cells_across * cells_across, i => {
     (column, row) = (i % cells_across, i / cells_across)
     center = Point { x: F64(2 * column + 1 - cells_across), y: F64(2 * row + 1 - cells_across) }
-    step = 1.0 / F64(cells_across)
-    Cell { center: center.times(step), step }
+    Cell { center: grid_center.plus(center.times(first_step)), step: first_step }
   })
 
   var glints = List<Glint>()
