@@ -1,5 +1,7 @@
 // Launches rays from distant points of light, and counts what becomes of each.
 import math { pi }
+import ./aim
+import ./approach { Approach }
 import ./design { Design }
 import ./lens { Fate, Lens, Ray }
 import ./outline { Outline, Rim }
@@ -10,16 +12,24 @@ pub type RaysPerAngle = Int where 3 <= it <= 10_000, "must be 3 to 10000"
 pub type FieldAngle = F64 where -89.0 <= it <= 89.0, "must be -89 to 89"  // degrees from the axis
 pub type FieldAngles = List<FieldAngle> where 1 <= it.size <= 8, "must have 1 to 8 angles"
 
-// One ray goes through each point in each direction.
+// In the wide beam, one ray goes through each point in each direction. An aimed beam spends as many
+// on just the light that passes the stop, in each direction where it can.
 pub data Beam {
   points: List<Point>,
   directions: List<Vector>,
   center: Vector,  // of the design's first rim
   stop: Stop,
+  is_aimed: Bool,
 }
 
 // Returns a beam for the design, and for any lens that is made from it.
-pub fn Beam.new(design: Design, rays: RaysPerAngle, angles: FieldAngles) -> Beam {
+pub fn Beam.new(
+  design: Design,
+  rays: RaysPerAngle,
+  angles: FieldAngles,
+  is_aimed: Bool = false,
+) -> Beam {
+  claim result.is_aimed == is_aimed
   claim result.size() == rays * angles.size
   claim result.points.size == rays and result.directions.size == angles.size
   claim every i, degrees in angles {
@@ -40,26 +50,40 @@ pub fn Beam.new(design: Design, rays: RaysPerAngle, angles: FieldAngles) -> Beam
   })
 
   center = Rim.of(Lens.new(design).faces[0]).center
-  Beam { points, directions, center, stop: paraxial.stop(design) }
+  Beam { points, directions, center, stop: paraxial.stop(design), is_aimed }
 }
 
 pub fn Beam.size(self) -> Int { @points.size * @directions.size }
+
+// The share of the wide beam that some rays are spread over. Each of them weighs that much in a
+// blur.
+pub type Coverage = F64 where 0.0 < it <= 1.0
 
 // Where the rays from one direction are launched.
 data Launch {
   points: List<Vector>,  // one on each ray
   area: F64,             // that they're spread over, measured square to the beam
+  coverage: Coverage,
 }
 
-// A distant light fills an opening wherever it is, so the rays are spread over the first face as it
-// was made, and not as it was designed.
+// A distant light fills an opening wherever it is, so the rays are launched at the lens as it was
+// made, and not as it was designed.
 fn Beam.launch(self, lens: Lens, direction: Vector) -> Launch {
   claim result.points.size == @points.size
+  claim @is_aimed or result.coverage == 1.0
 
   outline = Outline.of(lens.faces[0], direction)
+  approach = Approach { faces: lens.faces[..@stop.surface + 1], outline, direction }
+  (pattern, coverage) = if @is_aimed and aim.find(approach) is some(fan) {
+    (fan.spread(@points.size), fan.share())
+  } else {
+    (@wide_pattern(lens, outline), 1.0)
+  }
+
   Launch {
-    points: @wide_pattern(lens, outline).map(point => outline.at(point)),
-    area: outline.area(),
+    points: pattern.map(point => outline.at(point)),
+    area: outline.area() * coverage,
+    coverage,
   }
 }
 
@@ -104,6 +128,7 @@ pub data Bundle {
   rays: RayCounts,
   arrivals: List<Ray>,
   area: F64,  // that the rays were spread over, measured square to the beam
+  coverage: Coverage,
 }
 
 // Returns the area of the incoming light that arrives.
@@ -134,7 +159,7 @@ pub fn Beam.shine_through(self, lens: Lens) -> Light {
 
 fn trace_bundle(lens: Lens, launch: Launch, direction: Vector) -> Bundle {
   spec points = launch.points
-  claim identical(result.area, launch.area)
+  claim identical(result.area, launch.area) and identical(result.coverage, launch.coverage)
   claim result.rays.adds_up() and result.rays.launched == points.size
   claim result.rays.arrived == result.arrivals.size
   claim result.rays.blocked
@@ -156,7 +181,7 @@ fn trace_bundle(lens: Lens, launch: Launch, direction: Vector) -> Bundle {
   }
 
   rays = RayCounts { launched: launch.points.size, arrived: arrivals.size, blocked, reflected }
-  Bundle { rays, arrivals, area: launch.area }
+  Bundle { rays, arrivals, area: launch.area, coverage: launch.coverage }
 }
 
 spec fn arrival(fate: Fate) -> Ray? {

@@ -25,7 +25,8 @@ test "a hemisphere takes a beam as wide as itself" {
 }
 
 test "the counts add up for any design" (rows: [(i8, u8, u8, u8); 5], angle: FieldAngle) {
-  total = counts(samples.wild(rows), 20, [0.0, angle])
+  design = samples.wild(rows)
+  total = Beam.new(design, 20, [0.0, angle], each(false, true)).shine_through(Lens.new(design)).rays
   expect total.launched == 40 and total.arrived + total.blocked + total.reflected == 40
 }
 

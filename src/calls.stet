@@ -66,7 +66,9 @@ pub fn run(edit session: Session, id: Int, call: Call) -> List<Response> {
     }
     :blur(asked) => {
       design = session.design(asked.design)
-      :blur(compute(() => spot.measure(design, Beam.new(design, asked.rays, asked.angles))))
+      :blur(
+        compute(() => spot.measure(design, Beam.new(design, asked.rays, asked.angles, asked.aim)))
+      )
     }
     :study(asked) => {
       check_memory()
@@ -162,7 +164,10 @@ spec fn is_answer(reply: Reply, id: Int, call: Call, before: Session, after: Ses
     }
     :blur(asked) => before.designs.get(asked.design) is some(design)
       and reply is :blur(found)
-      and identical(found, spot.measure(design, Beam.new(design, asked.rays, asked.angles)))
+      and identical(
+        found,
+        spot.measure(design, Beam.new(design, asked.rays, asked.angles, asked.aim)),
+      )
     :study(asked) => before.designs.get(asked.design) is some(design)
       and reply is :started(started)
       and started.study > before.last_study

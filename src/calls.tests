@@ -65,6 +65,7 @@ test "a study that is canceled before its first trial has no share that passed" 
 
 test "a blur has the defaults that README.md gives" {
   var session = studying(fewest_settings)
-  spelled_out = run_line(edit session, `{"id":6,"call":"blur","design":1,"rays":256,"angles":[0]}`)
+  spelled_out =
+    run_line(edit session, `{"id":6,"call":"blur","design":1,"rays":256,"angles":[0],"aim":false}`)
   expect run_line(edit session, `{"id":6,"call":"blur","design":1}`) == spelled_out
 }

@@ -78,6 +78,20 @@ test "blur is null if the rays are blocked" with scenarios {
   })
 }
 
+test "an aimed blur finds the light of a pinhole that the wide beam misses" with scenarios {
+  with_server(() => {
+    rows = [(50.0, 3.0, 20.0, 1.5), (0.0, 10.0, 20.0, 1.0), (0.0, 88.0, 0.001, 1.0)]
+    _ = ask("a", create_design(samples.from_radii(rows)))
+    expect ask("a", `{"id":3,"call":"blur","design":1,"rays":10000}`)
+      .contains(`"arrived_by_angle":[0],"light_by_angle":[0]`)
+
+    aimed = json.parse(ask("a", `{"id":3,"call":"blur","design":1,"aim":true}`))
+    expect aimed.at("rays").at("launched").int() == 256
+      and aimed.at("rays").at("arrived").int() >= 205
+    expect aimed.at("light_by_angle").items().list()[0].float().is_near(1.014e-6, 2e-8)
+  })
+}
+
 test "a client can't release another's design" with scenarios {
   with_server(() => {
     _ = ask("a", create([front, back]))
@@ -112,6 +126,10 @@ test "a bad call is told what's wrong, and the connection carries on" with scena
       (`{"id":1,"call":"blur","design":1,"rays":10001}`, "must be 3 to 10000"),
       (`{"id":1,"call":"blur","design":1,"angles":[]}`, "must have 1 to 8 angles"),
       (`{"id":1,"call":"blur","design":1,"angles":[90]}`, "must be -89 to 89"),
+      (`{"id":1,"call":"blur","design":1,"aim":1}`, "aim"),
+      (`{"id":1,"call":"blur","design":1,"aim":"yes"}`, "aim"),
+      (`{"id":1,"call":"blur","design":1,"aim":"true"}`, "aim"),
+      (`{"id":1,"call":"blur","design":1,"aim":null}`, "aim"),
       (`{"id":1,"call":"polish"}`, "call"),
     ]
     for (line, complaint) in cases {

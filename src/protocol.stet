@@ -24,7 +24,13 @@ pub Call is Json { tag = :member("call") }
 
 pub data OnDesign { design: Int }
 pub data OnStudy { study: Int }
-pub data BlurCall { design: Int, rays: RaysPerAngle = default_rays, angles: FieldAngles = [0.0] }
+
+pub data BlurCall {
+  design: Int,
+  rays: RaysPerAngle = default_rays,
+  angles: FieldAngles = [0.0],
+  aim: Bool = false,
+}
 
 pub data StudyCall {
   design: Int,

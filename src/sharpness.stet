@@ -40,13 +40,14 @@ pub spec fn total(bundle: Bundle, plane: F64, f: fn(Stray) -> F64) -> F64 {
   bundle.arrivals.sum(ray => f(stray_of(ray, bundle, plane)))
 }
 
-// Every ray that arrives has the same weight.
+// Each angle weighs the share of its wide beam that would arrive. Every angle has as many rays, so
+// a ray weighs its bundle's coverage, which is 1 if it wasn't aimed.
 pub spec fn mean(light: Light, plane: F64, f: fn(Stray) -> F64) -> F64 {
-  light.bundles.sum(bundle => total(bundle, plane, f)) / arrival_count(light)
+  light.bundles.sum(bundle => bundle.coverage * total(bundle, plane, f)) / whole_weight(light)
 }
 
-spec fn arrival_count(light: Light) -> F64 {
-  F64(light.bundles.sum(bundle => bundle.arrivals.size))
+pub spec fn whole_weight(light: Light) -> F64 {
+  light.bundles.sum(bundle => bundle.coverage * F64(bundle.arrivals.size))
 }
 
 // The square of how far a ray lands from the center of its angle's spot.
@@ -59,15 +60,15 @@ pub spec fn blur_at(light: Light, plane: F64, distance: F64) -> F64 {
   mean(light, plane, stray => squared_miss(stray, distance)).sqrt()
 }
 
-// A small blur can't hide a wild ray: with n arrivals, none misses by more than root n blurs.
+// A small blur can't hide a wild ray: one that has an nth of the weight can't miss by more than
+// root n blurs.
 pub proof fn no_ray_is_hidden(light: Light, plane: F64, distance: F64) {
-  // A beam has 80,000 at most.
-  require light.bundles.sum(bundle => bundle.arrivals.size) <= 1 << 56
-
   spec blur = blur_at(light, plane, distance)
   claim blur.is_nan() or every bundle in light.bundles {
     every ray in bundle.arrivals {
-      (squared_miss(stray_of(ray, bundle, plane), distance) / arrival_count(light)).sqrt() <= blur
+      (
+        bundle.coverage * squared_miss(stray_of(ray, bundle, plane), distance) / whole_weight(light)
+      ).sqrt() <= blur
     }
   }
 

@@ -24,16 +24,20 @@ pub data Spot {
 // by (dx, dy) more for each millimeter beyond that.
 pub data Stray { x: F64, y: F64, dx: F64, dy: F64 }
 
-// The light behind a lens, with a list of strays for each field angle. `plane` is the z of its last
-// vertex.
+// The strays from one field angle, and how much each of them weighs.
+data Spray { strays: List<Stray>, weight: F64 }
+
+// The light behind a lens. `plane` is the z of its last vertex.
 pub type Image {
-  bundles: List<List<Stray>>,
+  bundles: List<Spray>,
   pub readonly light: ProofOnly<Light>,
   pub readonly plane: ProofOnly<F64>,
 }
   claim is_measurable(@light)
-  claim @bundles.size == @light.bundles.size
-    and every i, bundle in @light.bundles { are_strays_of(@bundles[i], bundle, @plane) }
+  claim @bundles.size == @light.bundles.size and every i, bundle in @light.bundles {
+    are_strays_of(@bundles[i].strays, bundle, @plane)
+      and identical(@bundles[i].weight, bundle.coverage)
+  }
 
 // No ray that arrives is left out of a blur, and none is counted twice.
 spec fn are_strays_of(found: [Stray], bundle: Bundle, plane: F64) -> Bool {
@@ -51,7 +55,10 @@ pub fn Image.of(lens: Lens, light: Light) -> Image? {
 
   if light.bundles.any(bundle => bundle.arrivals.size < min_arrivals) { return none }
   Image {
-    bundles: light.bundles.map(bundle => strays(bundle, lens.last_vertex)),
+    bundles: light.bundles.map(bundle => Spray {
+      strays: strays(bundle, lens.last_vertex),
+      weight: bundle.coverage,
+    }),
     light: proof_only(light),
     plane: proof_only(lens.last_vertex),
   }
@@ -86,7 +93,8 @@ fn Stray.squared_at(self, distance: F64) -> F64 {
 }
 
 inline fn Image.mean(self, f: fn(Stray) -> F64) -> F64 {
-  @bundles.sum(bundle => bundle.sum(f)) / F64(@bundles.sum(bundle => bundle.size))
+  @bundles.sum(bundle => bundle.weight * bundle.strays.sum(f))
+    / @bundles.sum(bundle => bundle.weight * F64(bundle.strays.size))
 }
 
 pub fn Image.spot_at(self, distance: F64) -> Spot {
@@ -101,7 +109,7 @@ pub fn Image.spot_at(self, distance: F64) -> Spot {
     distance,
     blur: @mean(stray => stray.squared_at(distance)).sqrt(),
     blur_by_angle: @bundles.map(bundle => {
-      (bundle.sum(stray => stray.squared_at(distance)) / F64(bundle.size)).sqrt()
+      (bundle.strays.sum(stray => stray.squared_at(distance)) / F64(bundle.strays.size)).sqrt()
     }),
   }
 }

@@ -1,5 +1,5 @@
 import math { pi }
-import ./beam { FieldAngle, FieldAngles }
+import ./beam { FieldAngle, FieldAngles, RaysPerAngle }
 import ./samples
 
 fn measured(design: Design, angles: FieldAngles = [0.0]) -> Measurement {
@@ -63,7 +63,7 @@ test "there is no blur if one angle is dark" {
 
 test "any design's spots are finite" (rows: [(i8, u8, u8, u8); 3], angle: beam.FieldAngle) {
   design = samples.wild(rows)
-  found = measure(design, Beam.new(design, 30, [angle]))
+  found = measure(design, Beam.new(design, 30, [angle], each(false, true)))
   at_sensor = found.at_sensor else return
   expect at_sensor.blur.is_finite()
   at_best = found.at_best_focus else return
@@ -122,7 +122,7 @@ test "it takes three arrivals to measure a blur" {
 
 test "a singlet takes the light of its opening, as it looks from each angle" {
   design = samples.from_radii([(50.0, 3.0, 10.0, 1.5), (0.0, 98.0, 11.0, 1.0)])
-  light = measured(design, [0.0, 5.0]).light_by_angle
+  light = measure(design, Beam.new(design, 256, [0.0, 5.0], each(false, true))).light_by_angle
   expect light[0].is_near(78.54, 0.005) and light[1].is_near(78.24, 0.005)
 }
 
@@ -130,6 +130,59 @@ test "a dome's light is the area of its silhouette, though the beam is wider" {
   // That's half of a circle, and half of the ellipse that its rim looks like.
   dome = samples.from_radii([(5.0, 1.0, 10.0, 1.0)])
   angle: FieldAngle = each(0.0, 20.0, 60.0, 89.0)
-  light = measure(dome, Beam.new(dome, 10_000, [angle])).light_by_angle[0]
+  light = measure(dome, Beam.new(dome, 10_000, [angle], each(false, true))).light_by_angle[0]
   expect light.is_near(25.0 * pi * (1.0 + angle.to_radians().cos()) / 2.0, 0.2)
+}
+
+fn aimed(design: Design, angles: FieldAngles, rays: RaysPerAngle = 256) -> Measurement {
+  measure(design, Beam.new(design, rays, angles, is_aimed: true))
+}
+
+fn sensor(found: Measurement) -> Spot { found.at_sensor else panic("it's too dark") }
+
+fn expect_within(percent: F64, found: [F64], wanted: [F64]) {
+  expect found.size == wanted.size
+  for i, value in wanted { expect found[i].is_near(value, value * percent / 100.0) }
+}
+
+// The numbers in the next four tests are the owner's, from fine grids of rays.
+test "an aimed beam measures a double Gauss at f/11" {
+  found = aimed(samples.double_gauss(5.4), [0.0, 10.0, 14.0])
+  expect found.rays.launched == 768 and found.arrived_by_angle.all(arrived => arrived >= 205)
+  expect_within(2.0, found.light_by_angle, [63.7, 62.0, 60.4])
+  expect_within(2.0, sensor(found).blur_by_angle, [0.00518, 0.00163, 0.00361])
+  expect_within(2.0, [found.at_best_focus?.blur else panic("there is no focus")], [0.00363])
+}
+
+test "an aimed beam measures corners that other openings cut off" {
+  design = samples.double_gauss(20.0)
+  found = aimed(design, [0.0, 20.0], 10_000)
+  expect_within(2.0, found.light_by_angle + [sensor(found).blur], [881.0, 407.0, 0.0281])
+  expect_within(10.0, aimed(design, [24.0], 10_000).light_by_angle, [19.7])
+
+  dark = aimed(design, [26.0], 10_000)
+  expect dark.light_by_angle == [0.0] and dark.at_sensor is none and dark.at_best_focus is none
+}
+
+test "an aimed beam measures a fisheye, and weighs each angle as the wide beam would" {
+  angles: FieldAngles = [0.0, 40.0, 80.0]
+  found = aimed(samples.fisheye(3.0), angles)
+  expect found.arrived_by_angle.all(arrived => arrived >= 205)
+  expect_within(2.0, found.light_by_angle, [0.862, 0.890, 0.993])
+  expect_within(2.0, sensor(found).blur_by_angle, [0.872, 0.940, 1.133])
+
+  // With equal weights, this would be 0.988.
+  expect_within(0.5, [sensor(aimed(samples.fisheye(3.0), angles, 10_000)).blur], [1.019])
+}
+
+test "a ring of light around the central patch is measured, with or without aim" {
+  design = samples.ringed(1.0, 29.0)
+  found = measure(design, Beam.new(design, 10_000, [0.0], each(false, true)))
+  expect_within(2.0, found.light_by_angle + [sensor(found).blur], [244.8, 1.859])
+}
+
+test "most aimed rays arrive, however small the stop or steep the angle" (slant: i8, size: u8) {
+  iris = 0.001 * F64(3000).pow(F64(size) / 255.0)
+  (design, field) = each((samples.fisheye(iris), 89.0), (samples.double_gauss(iris), 18.0))
+  expect aimed(design, [field * F64(slant) / 128.0]).rays.arrived >= 250
 }

@@ -34,12 +34,10 @@ proof fn at_least_one(count: Size) {
 proof fn mean_covers_rays(light: Light, plane: F64, f: fn(Stray) -> F64) {
   require every stray: Stray { not (f(stray) < 0.0) }
 
-  require light.bundles.sum(bundle => bundle.arrivals.size) <= 1 << 56
-
   spec root = mean(light, plane, f).sqrt()
   claim root.is_nan() or every bundle in light.bundles {
     every ray in bundle.arrivals {
-      (f(stray_of(ray, bundle, plane)) / arrival_count(light)).sqrt() <= root
+      (bundle.coverage * f(stray_of(ray, bundle, plane)) / whole_weight(light)).sqrt() <= root
     }
   }
 
@@ -47,18 +45,18 @@ proof fn mean_covers_rays(light: Light, plane: F64, f: fn(Stray) -> F64) {
     total_covers_rays(bundle, plane, f)
   }
 
-  sum_covers_items(light.bundles, bundle => total(bundle, plane, f))
+  sum_covers_items(light.bundles, bundle => bundle.coverage * total(bundle, plane, f))
   if root.is_nan() { return }
-  whole = light.bundles.sum(bundle => total(bundle, plane, f))
+  whole = light.bundles.sum(bundle => bundle.coverage * total(bundle, plane, f))
   prove whole >= 0.0
   prove every bundle in light.bundles {
     every ray in bundle.arrivals {
-      (f(stray_of(ray, bundle, plane)) / arrival_count(light)).sqrt() <= root
+      (bundle.coverage * f(stray_of(ray, bundle, plane)) / whole_weight(light)).sqrt() <= root
     }
   } by {
     total_covers_rays(bundle, plane, f)
     at_least_one(light.bundles.sum(each => each.arrivals.size))
-    root_keeps_order(f(stray_of(ray, bundle, plane)), whole, arrival_count(light))
+    root_keeps_order(bundle.coverage * f(stray_of(ray, bundle, plane)), whole, whole_weight(light))
   }
 }
 

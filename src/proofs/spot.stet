@@ -14,24 +14,36 @@ proof fn same_totals(image: Image, f: fn(Stray) -> F64, g: fn(Stray) -> F64) {
 
   spec bundles = image.light.bundles
   claim every i, bundle in bundles {
-    identical(image.bundles[i].sum(f), sharpness.total(bundle, image.plane, g))
+    identical(image.bundles[i].strays.sum(f), sharpness.total(bundle, image.plane, g))
   }
 
   claim identical(
-    image.bundles.sum(each => each.sum(f)) / F64(image.bundles.sum(each => each.size)),
+    image.bundles.sum(each => each.weight * each.strays.sum(f))
+      / image.bundles.sum(each => each.weight * F64(each.strays.size)),
     sharpness.mean(image.light, image.plane, g),
   )
 
   prove every i, bundle in bundles {
-    identical(image.bundles[i].sum(f), sharpness.total(bundle, image.plane, g))
+    identical(image.bundles[i].strays.sum(f), sharpness.total(bundle, image.plane, g))
   } by {
-    same_sum(image.bundles[i], f, bundle.arrivals, ray => g(stray_of(ray, bundle, image.plane)))
+    same_sum(
+      image.bundles[i].strays,
+      f,
+      bundle.arrivals,
+      ray => g(stray_of(ray, bundle, image.plane)),
+    )
   }
 
   same_sum(
     image.bundles,
-    each => each.sum(f),
+    each => each.weight * each.strays.sum(f),
     bundles,
-    bundle => sharpness.total(bundle, image.plane, g),
+    bundle => bundle.coverage * sharpness.total(bundle, image.plane, g),
+  )
+  same_sum(
+    image.bundles,
+    each => each.weight * F64(each.strays.size),
+    bundles,
+    bundle => bundle.coverage * F64(bundle.arrivals.size),
   )
 }
