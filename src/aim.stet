@@ -4,6 +4,9 @@ import ./fan { Fan }
 import ./scout { Glint }
 import ./vector { Point }
 
+// About how many rays it takes to find a fan.
+pub const usual_rays = 2000
+
 // A side is split until the edge of the light is this near to its middle, as a share of the way
 // from the center. That gives an ellipse 128 corners.
 const flatness = 0.002

@@ -55,6 +55,11 @@ pub fn Beam.new(
 
 pub fn Beam.size(self) -> Int { @points.size * @directions.size }
 
+// Returns about how many rays are traced for each lens, including those that only find the aim.
+pub fn Beam.effort(self) -> Int {
+  @size() + if @is_aimed { aim.usual_rays * @directions.size } else { 0 }
+}
+
 // The share of the wide beam that some rays are spread over. Each of them weighs that much in a
 // blur.
 pub type Coverage = F64 where 0.0 < it <= 1.0

@@ -2,7 +2,7 @@
 import cores
 import server/config
 import server/listener
-import ./beam { Beam, FieldAngles }
+import ./beam { Beam }
 import ./design { Design }
 import ./lens { Lens }
 import ./paraxial
@@ -97,20 +97,19 @@ fn prepare_study(design: Design, asked: StudyCall) -> Study {
 
   tolerances = tolerances_by_surface(asked.tolerances, design.surfaces.size)
   goal = Goal { max_blur: asked.max_blur, min_light_percent: asked.min_light_percent }
-  beam = Beam.new(design, asked.rays, asked.angles)
-  plan = Plan.of(design, beam, tolerances, asked.seed, goal) catch e {
-    fail refusal_for(e, asked.angles)
-  }
+  beam = Beam.new(design, asked.rays, asked.angles, asked.aim)
+  plan = Plan.of(design, beam, tolerances, asked.seed, goal) catch e { fail refusal_for(e, asked) }
 
   Study.new(plan, asked.trials, asked.report_every else asked.trials.ceil_div(default_reports))
 }
 
-fn refusal_for(error: PlanError, angles: FieldAngles) -> Refusal {
+fn refusal_for(error: PlanError, asked: StudyCall) -> Refusal {
   match error {
     :too_few_rays(dimmest) => Refusal {
       code: :too_few_rays,
-      message: "at angle {angles[dimmest.position]}, {dimmest.arrived} of the rays arrived "
-        + "and a study needs {trial.min_nominal_arrivals}, so raise \"rays\"",
+      message: "at angle {asked.angles[dimmest.position]}, {dimmest.arrived} of the rays arrived "
+        + "and a study needs {trial.min_nominal_arrivals}, so raise \"rays\""
+        + if asked.aim { "" } else { ` or set "aim" to true` },
     }
     :no_focus => Refusal {
       code: :no_focus,
@@ -202,7 +201,7 @@ spec fn is_reason(code: Code, call: Call, session: Session) -> Bool {
 spec fn is_as_asked(study: Study, design: Design, asked: StudyCall) -> Bool {
   plan = study.plan.value
   identical(plan.design, design)
-    and identical(plan.beam, Beam.new(design, asked.rays, asked.angles))
+    and identical(plan.beam, Beam.new(design, asked.rays, asked.angles, asked.aim))
     and plan.seed == asked.seed
     and are_as_given(plan.tolerances, asked.tolerances)
     and identical(plan.goal.max_blur, asked.max_blur)
@@ -219,9 +218,9 @@ spec fn are_as_given(by_surface: [Tolerances], given: [Tolerances]) -> Bool {
   }
 }
 
-// Whether a blur with the study's rays and angles would count at least 40 arrivals at each.
+// Whether a blur with the study's rays, angles and aim would count at least 40 arrivals at each.
 spec fn has_enough_rays(design: Design, asked: StudyCall) -> Bool {
-  found = spot.measure(design, Beam.new(design, asked.rays, asked.angles))
+  found = spot.measure(design, Beam.new(design, asked.rays, asked.angles, asked.aim))
   every arrived in found.arrived_by_angle { arrived >= 40 }
 }
 
@@ -232,7 +231,8 @@ spec fn is_fault_in(code: Code, design: Design, asked: StudyCall) -> Bool {
     :too_few_rays => has_tolerances and not has_enough_rays(design, asked)
     :no_focus => has_tolerances
       and has_enough_rays(design, asked)
-      and trial.least_blur(Beam.new(design, asked.rays, asked.angles), Lens.new(design)) is none
+      and trial.least_blur(Beam.new(design, asked.rays, asked.angles, asked.aim), Lens.new(design))
+        is none
     else => false
   }
 }

@@ -21,14 +21,14 @@ test "each setting on a study's line reaches the study" {
     `"seed":`
       + "{seed}"
       + `,"trials":50,"report_every":7,"rays":49,"angles":[2,-1],"max_blur":0.25,`
-      + `"min_light_percent":33,"tolerances":`
+      + `"aim":true,"min_light_percent":33,"tolerances":`
       + `[{"curvature":0.001,"gap":0.2,"index":0.03},{"decenter":0.4,"tilt":5}]`
   )
 
   study = session.jobs[1].study
   expect study.trials == 50 and study.report_every == 7 and study.plan.seed == seed
   expect study.plan.design == samples.singlet()
-  expect study.plan.beam == Beam.new(samples.singlet(), 49, [2.0, -1.0])
+  expect study.plan.beam == Beam.new(samples.singlet(), 49, [2.0, -1.0], is_aimed: true)
   expect study.plan.goal == Goal { max_blur: 0.25, min_light_percent: 33 }
   expect study.plan.tolerances == [
     Tolerances { curvature: 0.001, gap: 0.2, index: 0.03 },

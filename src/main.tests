@@ -235,10 +235,11 @@ test "a ranking has the fields that README.md gives" with scenarios {
 
 test "releasing a design and creating another doesn't disturb its study" with scenarios {
   with_server(() => {
+    ours = study(5, 20, each("", `,"aim":true`))
     _ = ask("alone", create([front, back]))
-    alone = send("alone", [study(5, 20)])
+    alone = send("alone", [ours])
 
-    lines = send("a", [create([front, back]), study(5, 20), release_first, create([back])])
+    lines = send("a", [create([front, back]), ours, release_first, create([back])])
     released = lines.find_where(line => kind(line) == "released") else panic("it wasn't released")
     expect released < lines.size - 5  // The study was still running.
     expect replies_to(5, lines) == alone
@@ -306,10 +307,10 @@ fn brief_study(beam: Str) -> Text {
     + "}"
 }
 
-fn too_few_rays(angle: F64, arrived: Int) -> Text {
+fn too_few_rays(angle: F64, arrived: Int, is_aimed: Bool = false) -> Text {
   `{"type":"error","id":5,"code":"too_few_rays","message":"`
     + "at angle {angle}, {arrived} of the rays arrived and a study needs 40, "
-    + `so raise \"rays\""}`
+    + if is_aimed { `so raise \"rays\""}` } else { `so raise \"rays\" or set \"aim\" to true"}` }
 }
 
 test "a study is refused if a small iris leaves it a handful of rays" with scenarios {
@@ -319,6 +320,23 @@ test "a study is refused if a small iris leaves it a handful of rays" with scena
       == [too_few_rays(14.0, 4)]
     expect send("f/22", [create_design(samples.double_gauss(2.7)), line])[1..]
       == [too_few_rays(0.0, 2)]
+  })
+}
+
+test "an aimed study of a small iris starts, if it has 40 rays and some light" with scenarios {
+  with_server(() => {
+    _ = ask("a", create_design(samples.double_gauss(5.4)))
+    beam = `"angles":[0,10,14],"aim":true`
+    blur = json.parse(ask("a", `{"id":3,"call":"blur","design":1,` + beam + "}"))
+    lines = send("a", [brief_study(beam)])
+    expect lines.map(kind) == ["started", "ranking", "finished"]
+    expect json.parse(lines[0]).at("nominal_blur").float()
+      == blur.at("at_best_focus").at("blur").float()
+    expect ask("a", brief_study(beam + `,"rays":39`)) == too_few_rays(0.0, 39, is_aimed: true)
+    expect ask("a", brief_study(each(`"aim":1`, `"aim":"yes"`))).contains(`"code":"bad_call"`)
+
+    cut_off = [create_design(samples.double_gauss(20.0)), brief_study(`"angles":[26],"aim":true`)]
+    expect send("b", cut_off.map(line => line[..]))[1..] == [too_few_rays(26.0, 0, is_aimed: true)]
   })
 }
 
@@ -363,12 +381,13 @@ type Slants = List<i8> where 1 <= it.size <= 8
 test "a study is refused exactly when a blur counts under 40 at some angle" (
   iris: u8,
   slants: Slants,
+  is_aimed: Bool,
 ) with scenarios {
   // From none of the 100 rays to all of them get through.
   opening = 0.1 + F64(iris) / 20.0
   design = samples.from_radii([(50.0, 3.0, 10.0, 1.5), (0.0, 10.0, opening, 1.0)])
   angles = slants.map(slant => F64(slant) / 2.0)
-  beam = `"rays":100,"angles":` + json.encode(angles)
+  beam = `"rays":100,"angles":` + json.encode(angles) + `,"aim":` + "{is_aimed}"
   with_server(() => {
     _ = ask("a", create_design(design))
     blur = json.parse(ask("a", `{"id":3,"call":"blur","design":1,` + beam + "}"))
@@ -376,7 +395,8 @@ test "a study is refused exactly when a blur counts under 40 at some angle" (
     fewest = counts.min() else panic("there is no angle")
     lines = send("a", [brief_study(beam)])
     if fewest < 40 {
-      expect lines == [too_few_rays(angles[counts.find(fewest) else panic("it's there")], fewest)]
+      expect lines
+        == [too_few_rays(angles[counts.find(fewest) else panic("it's there")], fewest, is_aimed)]
     } else {
       expect lines.map(kind) == ["started", "ranking", "finished"]
     }
@@ -384,7 +404,16 @@ test "a study is refused exactly when a blur counts under 40 at some angle" (
 }
 
 type Few = Int where 1 <= it <= 3
-data StudyOrder { handle: Few, seed: Int, trials: Few, report_every: Few, is_front_sloppy: Bool }
+
+data StudyOrder {
+  handle: Few,
+  seed: Int,
+  trials: Few,
+  report_every: Few,
+  is_front_sloppy: Bool,
+  is_aimed: Bool,
+}
+
 type Action = create(Few) | release(Few) | focus(Few) | blur(Few) | study(StudyOrder)
 type Actions = List<Action> where it.size <= 8
 
@@ -405,7 +434,7 @@ fn Action.line(self, id: Int) -> Text {
     :blur(handle) => "'blur','design':{handle},'rays':5,'angles':[1,0]"
     :study(order) =>
       "'study','design':{order.handle},'seed':{order.seed},'trials':{2 * order.trials},"
-        + "'report_every':{order.report_every},'rays':40,'max_blur':0.003,"
+        + "'report_every':{order.report_every},'rays':40,'aim':{order.is_aimed},'max_blur':0.003,"
         + "'tolerances':{json.encode(order.tolerances())}"
   }
 
@@ -415,7 +444,13 @@ fn Action.line(self, id: Int) -> Text {
 // Compares a study's replies with its trials, run one by one with no session or batches.
 fn expect_study(lines: [Text], design: Design, order: StudyOrder) {
   goal = Goal { max_blur: 0.003, min_light_percent: 90 }
-  plan = Plan.of(design, Beam.new(design, 40, [0.0]), order.tolerances(), order.seed, goal)
+  plan = Plan.of(
+    design,
+    Beam.new(design, 40, [0.0], order.is_aimed),
+    order.tolerances(),
+    order.seed,
+    goal,
+  )
   trials = List.filled_by(2 * order.trials, i => plan.run_trial(i))
   stops = List
     .filled_by(trials.size, i => i + 1)

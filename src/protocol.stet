@@ -42,6 +42,7 @@ pub data StudyCall {
   report_every: TrialCount?,
   rays: RaysPerAngle = default_rays,
   angles: FieldAngles = [0.0],
+  aim: Bool = false,
 }
 
 pub type Reply =

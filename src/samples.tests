@@ -85,10 +85,10 @@ pub fn wild(rows: [(i8, u8, u8, u8)]) -> Design {
 }
 
 // A small plan whose trials reach every verdict.
-pub fn plan(seed: Int, design: Design = singlet()) -> Plan {
+pub fn plan(seed: Int, design: Design = singlet(), is_aimed: Bool = false) -> Plan {
   tolerances = List.filled(design.surfaces.size, Tolerances { curvature: 0.004, decenter: 0.4 })
   goal = Goal { max_blur: 0.003, min_light_percent: 90 }
-  Plan.of(design, Beam.new(design, 40, [0.0]), tolerances, seed, goal)
+  Plan.of(design, Beam.new(design, 40, [0.0], is_aimed), tolerances, seed, goal)
 }
 
 // The triplet with an iris of this width as its surface 4. At 2.4 mm, that's about f/16.

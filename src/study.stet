@@ -96,7 +96,7 @@ pub fn Study.advanced(take self, work: Int) -> Study {
     }
 
     has_news = @is_ranking_due() or @is_report_due() or @is_finished()
-    if has_news or lenses * @plan.beam.size() * @plan.design.surfaces.size >= work { return self }
+    if has_news or lenses * @plan.beam.effort() * @plan.design.surfaces.size >= work { return self }
   }
 }
 

@@ -42,3 +42,9 @@ test "a batch stops once it has done its work" {
   surveyed = study.advanced(1_000_000)
   expect surveyed.is_ranking_due() and surveyed.advanced(3 * 80).tried == 3
 }
+
+test "the rays that find an aim count as work, but not as launched" {
+  study = Study.new(samples.plan(1, is_aimed: true), 25, 25).advanced(1_000_000)
+  report = study.advanced(3 * 80).report()
+  expect report.tried == 1 and report.rays.launched == 40
+}

@@ -154,3 +154,12 @@ test "an iris can be off center though it lies beyond a focus" {
   ]
   expect_harmless_iris(rows, rays: 1100, arrived: 44, decenter: 0.5)
 }
+
+test "an aimed ranking follows a pinhole that moves by a hundred times its width" {
+  design =
+    samples.from_radii([(50.0, 3.0, 20.0, 1.5), (0.0, 10.0, 20.0, 1.0), (0.0, 88.0, 0.01, 1.0)])
+  tolerances = List.filled(3, Tolerances { decenter: 1.0 })
+  goal = Goal { max_blur: 1.0, min_light_percent: 99 }
+  plan = Plan.of(design, Beam.new(design, 40, [0.0, 5.0], is_aimed: true), tolerances, 1, goal)
+  expect ranked(plan).all(entry => not entry.ruins_lens)
+}

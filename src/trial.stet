@@ -1,8 +1,8 @@
 // Imagines one lens from the workshop, refocuses it and decides whether it passes.
-import ./beam { Beam, Light, RayCounts }
+import ./beam { Beam, Bundle, Light, RayCounts }
 import ./design { Design }
 import ./lens { Lens }
-import ./sharpness { best_focus, blur_at, is_measurable }
+import ./sharpness { arriving_area, best_focus, blur_at, is_measurable }
 import ./spot { Image }
 import ./tolerance { Errors, Tolerances }
 
@@ -15,7 +15,7 @@ pub type Percent = Int where 0 <= it <= 100, "must be 0 to 100"
 pub data Goal {
   max_blur: BlurLimit,
 
-  // At each angle, this share of the design's own arrivals has to arrive. Otherwise a lens could
+  // At each angle, this share of the design's own light has to arrive. Otherwise a lens could
   // pass by losing the rays that blur it.
   min_light_percent: Percent,
 }
@@ -28,12 +28,17 @@ pub type Plan {
   pub readonly seed: Int,
   pub readonly goal: Goal,
   pub readonly nominal_arrivals: List<Int>,  // for each angle, with no errors
+  pub readonly nominal_light: List<F64>,     // the same, as areas
   pub readonly nominal_blur: F64,
 }
   claim @tolerances.size == @design.surfaces.size
   claim identical(least_blur(@beam, Lens.new(@design)), @nominal_blur)
   claim @nominal_arrivals
     == @beam.shine_through(Lens.new(@design)).bundles.map(each => each.rays.arrived)
+  claim identical(
+    @nominal_light,
+    @beam.shine_through(Lens.new(@design)).bundles.map(each => arriving_area(each)),
+  )
 
   // No lens is judged against a handful of rays.
   claim every arrived in @nominal_arrivals { arrived >= 40 }
@@ -85,7 +90,8 @@ pub fn Plan.of(
   if dimmest.arrived < min_nominal_arrivals { fail PlanError.too_few_rays(dimmest) }
 
   nominal_blur = nominal.at_best_focus?.blur else fail PlanError.no_focus
-  Plan { design, beam, tolerances, seed, goal, nominal_arrivals, nominal_blur }
+  nominal_light = nominal.light_by_angle
+  Plan { design, beam, tolerances, seed, goal, nominal_arrivals, nominal_light, nominal_blur }
 }
 
 pub type Finding = dark | unfocused | blur(F64)
@@ -95,12 +101,22 @@ pub fn Plan.inspect(self, lens: Lens, light: Light) -> Finding {
   claim identical(result, @finding(lens, light))
 
   for i, bundle in light.bundles {
-    if 100 * bundle.rays.arrived < @goal.min_light_percent * @nominal_arrivals[i] { return :dark }
+    if not @keeps_enough_light(i, bundle) { return :dark }
   }
 
   image = Image.of(lens, light) else return :dark
   prove @is_bright(light)
   :blur(image.best_spot()?.blur else return :unfocused)
+}
+
+// An aimed beam narrows along with the light, so its count of arrivals wouldn't show a loss.
+fn Plan.keeps_enough_light(self, angle: Int, bundle: Bundle) -> Bool {
+  percent = @goal.min_light_percent
+  if @beam.is_aimed {
+    100.0 * bundle.light() >= F64(percent) * @nominal_light[angle]
+  } else {
+    100 * bundle.rays.arrived >= percent * @nominal_arrivals[angle]
+  }
 }
 
 pub spec fn Plan.finding(self, lens: Lens, light: Light) -> Finding {
@@ -111,7 +127,12 @@ pub spec fn Plan.finding(self, lens: Lens, light: Light) -> Finding {
 
 spec fn Plan.is_bright(self, light: Light) -> Bool {
   is_measurable(light) and every i, bundle in light.bundles {
-    100 * bundle.rays.arrived >= @goal.min_light_percent * (@nominal_arrivals.get(i) else 0)
+    if @beam.is_aimed {
+      100.0 * arriving_area(bundle)
+        >= F64(@goal.min_light_percent) * (@nominal_light.get(i) else 0.0)
+    } else {
+      100 * bundle.rays.arrived >= @goal.min_light_percent * (@nominal_arrivals.get(i) else 0)
+    }
   }
 }
 

@@ -97,3 +97,51 @@ test "an imagined lens may pass with fewer arrivals than its design needs" {
   trials = List.filled_by(100, number => plan.run_trial(number))
   expect trials.any(one => one.verdict is :passed and one.rays.arrived < 40)
 }
+
+// Its iris is near the focus, so a weaker lens gets less light through it.
+fn narrowing(
+  front: Tolerances,
+  min_light_percent: Percent,
+  rays: beam.RaysPerAngle,
+  is_aimed: Bool,
+) -> Plan {
+  design =
+    samples.from_radii([(50.0, 3.0, 20.0, 1.5), (0.0, 78.0, 20.0, 1.0), (0.0, 20.0, 1.0, 1.0)])
+  tolerances: List<Tolerances> = [front, Tolerances {}, Tolerances {}]
+  goal = Goal { max_blur: 1.0, min_light_percent }
+  Plan.of(design, Beam.new(design, rays, [0.0], is_aimed), tolerances, 1, goal)
+}
+
+test "a lens whose errors narrow its beam is too dark, though every aimed ray arrives" {
+  plan = narrowing(Tolerances { curvature: 0.001 }, 90, 256, is_aimed: true)
+  expect plan.nominal_light[0].is_near(19.7, 0.1)
+  for number in 0..200 {
+    // The beam that fits the iris is this share of the design's, paraxially.
+    error = tolerance.draw(plan.tolerances, 1, number)[0].curvature
+    kept = (0.2 / (0.2 - 40.0 * error)).powi(2)
+    trial = plan.run_trial(number)
+    expect trial.rays == RayCounts { launched: 256, arrived: 256 }
+    if not kept.is_near(0.9, 0.002) {
+      expect trial.verdict == if kept < 0.9 { :too_dark } else { :passed }
+    }
+  }
+}
+
+test "a perfect lens keeps all of its aimed light" {
+  expect narrowing(Tolerances {}, 100, 256, is_aimed: true).run_trial(each(0..5)).verdict == :passed
+}
+
+test "a seed imagines the same lenses, with or without aim" (number: u16) {
+  sloppy = Tolerances { curvature: 0.001, gap: 1.0, index: 0.1, decenter: 1.0, tilt: 1.0 }
+  expect narrowing(sloppy, 90, 40, is_aimed: true).imagine(number)
+    == narrowing(sloppy, 90, 1000, is_aimed: false).imagine(number)
+}
+
+test "an aimed lens with under three arrivals is too dark, even if no light is asked for" {
+  plan = narrowing(Tolerances {}, 0, 40, is_aimed: true)
+  (lens, arrived) = (Lens.new(plan.design), each(2, 3))
+  var light = plan.beam.shine_through(lens)
+  light.bundles[0].arrivals.truncate(arrived)
+  light.bundles[0].rays = RayCounts { launched: 40, arrived, blocked: 40 - arrived }
+  expect (plan.inspect(lens, light) is :dark) == (arrived == 2)
+}
