@@ -70,3 +70,21 @@ test "an iris whose edge is at a round share of the beam can be aimed at" {
   lens = Lens.with_errors(design, [Errors {}, Errors { decenter_x: each(0.0, 0.5, 1.25, 2.0) }])
   expect find(samples.approach(lens, 1, 0.0)) is not none
 }
+
+test "a camera lens can be aimed at, however it's made" (slant: i8, iris: u8, seed: Int) {
+  expect_aimed(samples.double_gauss(0.001 + F64(iris) / 12.0), 5, F64(slant) / 6.0, seed)
+  expect_aimed(samples.fisheye(0.001 + F64(iris) / 50.0), 4, 89.0 * F64(slant) / 128.0, seed)
+}
+
+test "the rim of the beam isn't taken for the edge of the light" {
+  for seed in 0..300 { expect_aimed(samples.double_gauss(19.8), 5, 14.2, seed) }
+}
+
+fn expect_aimed(design: Design, stop: Int, degrees: F64, seed: Int) {
+  sloppy = Tolerances { curvature: 0.0003, gap: 0.1, decenter: 0.1, tilt: 0.3 }
+  errors = tolerance.draw(List.filled(design.surfaces.size, sloppy), seed, 0)
+  lens = Lens.with_errors(design, errors)
+  approach = samples.approach(lens, stop, degrees)
+  fan = find(approach) else panic("it wasn't aimed")
+  expect fan.spread(256).count(point => approach.excess(point) < 0.0) >= 250
+}

@@ -15,13 +15,12 @@ pub fn Approach.ray_at(self, point: Point) -> Ray {
 }
 
 // Returns how far a ray is from passing the stop. That's negative if it passes, and goes through 0
-// at the edge of the light, so that the edge can be found with few rays.
+// at the edge of the light, so that the edge can be found with few rays. A lost ray is followed to
+// the stop too, or the edge of an earlier opening would look like that of the light.
 pub fn Approach.excess(self, point: Point) -> F64 {
   // The faces would take some rays from outside the outline, but the first one's rim shades those.
   var ray = @ray_at(point), worst = point.x * point.x + point.y * point.y
   for face in @faces {
-    if not (worst < 1.0) { break }
-
     Passage { place, radius, loss, bent } = Passage.of(face, ray)
     worst = max(worst, max(place.dot(place) / (radius * radius), 1.0 + loss))
     ray = bent
