@@ -9,6 +9,9 @@ import ./tolerance { Errors, Tolerances }
 // With fewer of a design's rays arriving at some angle, chance would fail good lenses as too dark.
 pub const min_nominal_arrivals = 40
 
+// This is well under that, so that a design's own beam is never too coarse for its lenses.
+const handful = 30.0
+
 pub type BlurLimit = F64 where it > 0.0, "must be more than 0"
 pub type Percent = Int where 0 <= it <= 100, "must be 0 to 100"
 
@@ -113,9 +116,21 @@ pub fn Plan.inspect(self, lens: Lens, light: Light) -> Finding {
 fn Plan.keeps_enough_light(self, angle: Int, bundle: Bundle) -> Bool {
   percent = @goal.min_light_percent
   if @beam.is_aimed {
-    100.0 * bundle.light() >= F64(percent) * @nominal_light[angle]
+    100.0 * sure_light(bundle, @nominal_light[angle]) >= F64(percent) * @nominal_light[angle]
   } else {
     100 * bundle.rays.arrived >= percent * @nominal_arrivals[angle]
+  }
+}
+
+// A lens that can't be aimed at gets the wide beam. If its design's light would fill only a handful
+// of those rays, luck could pass a dark lens, so twice the root of its arrivals are left out.
+fn sure_light(bundle: Bundle, nominal_light: F64) -> F64 {
+  (launched, arrived) = (F64(bundle.rays.launched), F64(bundle.rays.arrived))
+  is_coarse = bundle.coverage == 1.0 and nominal_light * launched < handful * bundle.area
+  if is_coarse {
+    bundle.area * max(arrived - 2.0 * arrived.sqrt(), 0.0) / launched
+  } else {
+    bundle.light()
   }
 }
 
@@ -128,12 +143,23 @@ pub spec fn Plan.finding(self, lens: Lens, light: Light) -> Finding {
 spec fn Plan.is_bright(self, light: Light) -> Bool {
   is_measurable(light) and every i, bundle in light.bundles {
     if @beam.is_aimed {
-      100.0 * arriving_area(bundle)
-        >= F64(@goal.min_light_percent) * (@nominal_light.get(i) else 0.0)
+      nominal = @nominal_light.get(i) else 0.0
+      100.0 * credited_area(bundle, nominal) >= F64(@goal.min_light_percent) * nominal
     } else {
       100 * bundle.rays.arrived >= @goal.min_light_percent * (@nominal_arrivals.get(i) else 0)
     }
   }
+}
+
+// The light that a lens is credited with in an aimed study. It's all that arrives, unless the wide
+// beam was used, and the design's light is less than that of 30 of its rays.
+spec fn credited_area(bundle: Bundle, nominal: F64) -> F64 {
+  (launched, arrived) = (F64(bundle.rays.launched), F64(bundle.rays.arrived))
+  if bundle.coverage != 1.0 or not (nominal * launched < 30.0 * bundle.area) {
+    return arriving_area(bundle)
+  }
+
+  bundle.area * max(arrived - 2.0 * arrived.sqrt(), 0.0) / launched
 }
 
 pub type Verdict = passed | too_blurred | too_dark

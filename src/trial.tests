@@ -145,3 +145,42 @@ test "an aimed lens with under three arrivals is too dark, even if no light is a
   light.bundles[0].rays = RayCounts { launched: 40, arrived, blocked: 40 - arrived }
   expect (plan.inspect(lens, light) is :dark) == (arrived == 2)
 }
+
+// Some errors bend this lens's light into a shape that can't be aimed at, and then under ten rays
+// of the wide beam arrive.
+test "a lens that can't be aimed at doesn't pass by the luck of a few rays" {
+  design = samples.from_radii([
+    (0.0, 2.7, 21.9, 1.487),
+    (-30.6, 12.26, 29.7, 1.0),
+    (-30.3, 6.5, 2.08, 1.784),
+  ])
+  tolerances = List.filled(3, Tolerances { curvature: 0.003, gap: 0.5, decenter: 0.2, tilt: 1.0 })
+  plan = Plan.of(design, Beam.new(design, 256, [19.9], is_aimed: true), tolerances, 1, within(1e9))
+  fine = Beam { ..plan.beam, points: samples.grid(250), is_aimed: false }
+  whole = fine.shine_through(Lens.new(design)).bundles[0].light()
+
+  var unaimed = 0
+  for number in 0..60 {
+    trial = plan.run_trial(number)
+    if trial.rays.arrived < 20 { unaimed += 1 }
+    if trial.verdict is :passed {
+      expect fine.shine_through(plan.imagine(number)).bundles[0].light() >= 0.89 * whole
+    }
+  }
+
+  expect unaimed >= 5
+}
+
+test "a few rays of the wide beam will do, if they show plenty of light" {
+  // The design's light is that of 2.5 of these rays. 8 count as 2.3, and 7 as 1.7.
+  (percent, arrived) = (each(0, 90), each(3, 7, 8))
+  plan = narrowing(Tolerances {}, percent, 40, is_aimed: true)
+  lens = Lens.new(plan.design)
+  var arrivals = plan.beam.shine_through(lens).bundles[0].arrivals
+  arrivals.truncate(arrived)
+
+  rays = RayCounts { launched: 40, arrived, blocked: 40 - arrived }
+  wide = Bundle { rays, arrivals, area: 16.0 * plan.nominal_light[0], coverage: 1.0 }
+  expect (plan.inspect(lens, Light { rays, bundles: [wide] }) is :dark)
+    == (percent == 90 and arrived < 8)
+}
