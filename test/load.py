@@ -14,6 +14,8 @@ LARGEST_DESIGN = [
     {"curvature": -0.0005 if i % 2 else 0.0005, "gap": 1, "opening": 60 if i else 10, "index": 1 if i % 2 else 1.5}
     for i in range(64)
 ]
+# To aim at this one, every ray has to be followed to the last surface.
+STOPPED_LAST = [{**surface, "opening": 60} for surface in LARGEST_DESIGN[:-1]] + [{**LARGEST_DESIGN[-1], "opening": 0.001}]
 LARGEST_BEAM = {"rays": 10_000, "angles": list(range(8))}
 
 
@@ -21,13 +23,13 @@ def adds_up(rays, launched):
     return rays["launched"] == launched == rays["arrived"] + rays["blocked"] + rays["reflected"]
 
 
-def studied(other_studies):
+def studied(other_studies, aim):
     """Returns one study's replies. Its design is released while it runs beside the others."""
     client = Client()
     client.ask("create", surfaces=TRIPLET)
     for seed in range(other_studies):
         client.send("study", **study(seed=seed, trials=10**7, rays=150 + 200 * seed))
-    ours = client.send("study", **study(trials=1000))
+    ours = client.send("study", **study(trials=1000, aim=aim))
     client.send("release", design=1)
     client.send("create", surfaces=LARGEST_DESIGN)
 
@@ -41,11 +43,11 @@ def studied(other_studies):
     return replies
 
 
-def check_repeatable():
-    alone = studied(0)
+def check_repeatable(aim):
+    alone = studied(0, aim)
     assert 0 < alone[-1]["passed"] < 1000 and adds_up(alone[-1]["rays"], 256_000), alone[-1]
     with ThreadPoolExecutor(24) as pool:
-        assert all(replies == alone for replies in pool.map(studied, [0, 1, 2] * 8))
+        assert all(replies == alone for replies in pool.map(studied, [0, 1, 2] * 8, [aim] * 24))
 
 
 def check_readme_study():
@@ -90,13 +92,13 @@ def check_prompt_replies():
     client.close()
 
 
-def check_largest():
+def check_largest(design, aim):
     client = Client()
     for handle in range(1, 257):
-        assert client.ask("create", surfaces=LARGEST_DESIGN)["design"] == handle
+        assert client.ask("create", surfaces=design)["design"] == handle
     for _ in range(16):
-        assert client.ask("study", **study(trials=10**7, **LARGEST_BEAM))["type"] == "started"
-    assert adds_up(client.ask("blur", design=1, **LARGEST_BEAM)["rays"], 80_000)
+        assert client.ask("study", **study(trials=10**7, aim=aim, **LARGEST_BEAM))["type"] == "started"
+    assert adds_up(client.ask("blur", design=1, aim=aim, **LARGEST_BEAM)["rays"], 80_000)
 
     # Each of those studies would take weeks.
     start = time.monotonic()
@@ -107,10 +109,11 @@ def check_largest():
 
 
 with server():
-    check_repeatable()
+    check_repeatable(aim=False)
+    check_repeatable(aim=True)
     check_readme_study()
     check_flood()
     check_prompt_replies()
-    busy = check_largest()
+    busy = [check_largest(LARGEST_DESIGN, aim=False), check_largest(STOPPED_LAST, aim=True)]
 
-assert busy.receive()["code"] == "shutting_down"
+assert all(client.receive()["code"] == "shutting_down" for client in busy)

@@ -19,6 +19,23 @@ TRIPLET = [
     ]
 ]
 
+# Rows of curvature, gap, opening and index.
+DOUBLE_GAUSS = [
+    (1 / 54.15325, 8.74666, 58.5, 1.60738),
+    (1 / 152.52192, 0.5, 56.3, 1),
+    (1 / 35.95062, 14, 48.6, 1.62041),
+    (0, 3.77697, 42.6, 1.60342),
+    (1 / 22.26992, 14.25306, 29.9, 1),
+    (0, 12.42813, 5.4, 1),
+    (-1 / 25.68503, 3.77697, 26.4, 1.60342),
+    (0, 10.83393, 33, 1.62041),
+    (-1 / 36.98022, 0.5, 37.9, 1),
+    (1 / 196.41733, 6.85817, 42.7, 1.62041),
+    (-1 / 67.14755, 57.31454, 43.3, 1),
+]
+
+SHOP = [{"curvature": 0.00002, "gap": 0.05, "index": 0.0005, "decenter": 0.02, "tilt": 0.03}]
+
 
 def study(**settings):
     tolerances = [{"curvature": 1e-4, "gap": 0.05, "index": 1e-3, "decenter": 0.02, "tilt": 0.05}]
@@ -58,6 +75,9 @@ class Client:
         """Returns the first reply to a call, and drops any others that come before it."""
         call_id = self.send(call, **fields)
         return next(reply for reply in iter(self.receive, None) if reply["id"] == call_id)
+
+    def create(self, rows):
+        return self.ask("create", surfaces=[dict(zip(["curvature", "gap", "opening", "index"], row)) for row in rows])
 
     def close(self):
         self.lines.close()
