@@ -162,6 +162,13 @@ spec fn credited_area(bundle: Bundle, nominal: F64) -> F64 {
   bundle.area * max(arrived - 2.0 * arrived.sqrt(), 0.0) / launched
 }
 
+// However a lens is aimed at, it's never credited with more light than arrives.
+pub proof fn aim_adds_no_light(bundle: Bundle, nominal: F64) {
+  require 0.0 <= bundle.area <= 1e12, 0 <= bundle.rays.arrived <= bundle.rays.launched
+  require 1 <= bundle.rays.launched <= 10_000
+  claim credited_area(bundle, nominal) <= arriving_area(bundle)
+}
+
 pub type Verdict = passed | too_blurred | too_dark
 pub data Trial { verdict: Verdict, rays: RayCounts }
 

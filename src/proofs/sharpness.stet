@@ -21,14 +21,40 @@ proof fn sum_covers_items<T: Exact>(xs: [T], f: fn(T) -> F64) {
   }
 }
 
-proof fn root_keeps_order(part: F64, whole: F64, count: F64) {
-  require count >= 1.0, 0.0 <= part <= whole, not (whole / count).sqrt().is_nan()
-  claim (part / count).sqrt() <= (whole / count).sqrt()
+proof fn root_keeps_order(part: F64, whole: F64, weight: F64) {
+  require weight > 0.0, 0.0 <= part <= whole, not (whole / weight).sqrt().is_nan()
+  claim (part / weight).sqrt() <= (whole / weight).sqrt()
 }
 
-proof fn at_least_one(count: Size) {
-  require count >= 1
-  claim F64(count) >= 1.0
+proof fn weight_keeps_order(weight: F64, low: F64, high: F64) {
+  require 0.0 < weight <= 1.0, 0.0 <= low <= high
+  claim 0.0 <= weight * low <= weight * high
+}
+
+proof fn weight_keeps_sign(weight: F64, value: F64) {
+  require 0.0 < weight <= 1.0, not (value < 0.0)
+  claim not (weight * value < 0.0)
+  claim if not (weight * value).is_nan() { value >= 0.0 }
+}
+
+proof fn rays_have_weight(weight: F64, count: Size) {
+  require 0.0 < weight <= 1.0
+  claim not (weight * F64(count) < 0.0)
+  claim if count >= 1 { weight * F64(count) > 0.0 }
+}
+
+proof fn light_has_weight(light: Light) {
+  claim whole_weight(light).is_nan()
+    or every bundle in light.bundles { bundle.arrivals.is_empty() or whole_weight(light) > 0.0 }
+
+  prove every bundle in light.bundles {
+    weight = bundle.coverage * F64(bundle.arrivals.size)
+    not (weight < 0.0) and (bundle.arrivals.is_empty() or weight > 0.0)
+  } by {
+    rays_have_weight(bundle.coverage, bundle.arrivals.size)
+  }
+
+  sum_covers_items(light.bundles, bundle => bundle.coverage * F64(bundle.arrivals.size))
 }
 
 proof fn mean_covers_rays(light: Light, plane: F64, f: fn(Stray) -> F64) {
@@ -41,21 +67,24 @@ proof fn mean_covers_rays(light: Light, plane: F64, f: fn(Stray) -> F64) {
     }
   }
 
-  prove every bundle in light.bundles { not (total(bundle, plane, f) < 0.0) } by {
+  prove every bundle in light.bundles { not (bundle.coverage * total(bundle, plane, f) < 0.0) } by {
     total_covers_rays(bundle, plane, f)
+    weight_keeps_sign(bundle.coverage, total(bundle, plane, f))
   }
 
   sum_covers_items(light.bundles, bundle => bundle.coverage * total(bundle, plane, f))
   if root.is_nan() { return }
   whole = light.bundles.sum(bundle => bundle.coverage * total(bundle, plane, f))
-  prove whole >= 0.0
+  prove whole >= 0.0 and not whole_weight(light).is_nan()
+  light_has_weight(light)
   prove every bundle in light.bundles {
     every ray in bundle.arrivals {
       (bundle.coverage * f(stray_of(ray, bundle, plane)) / whole_weight(light)).sqrt() <= root
     }
   } by {
     total_covers_rays(bundle, plane, f)
-    at_least_one(light.bundles.sum(each => each.arrivals.size))
+    weight_keeps_sign(bundle.coverage, total(bundle, plane, f))
+    weight_keeps_order(bundle.coverage, f(stray_of(ray, bundle, plane)), total(bundle, plane, f))
     root_keeps_order(bundle.coverage * f(stray_of(ray, bundle, plane)), whole, whole_weight(light))
   }
 }
