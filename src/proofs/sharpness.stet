@@ -69,7 +69,6 @@ proof fn mean_covers_rays(light: Light, plane: F64, f: fn(Stray) -> F64) {
 
   prove every bundle in light.bundles { not (bundle.coverage * total(bundle, plane, f) < 0.0) } by {
     total_covers_rays(bundle, plane, f)
-    weight_keeps_sign(bundle.coverage, total(bundle, plane, f))
   }
 
   sum_covers_items(light.bundles, bundle => bundle.coverage * total(bundle, plane, f))
