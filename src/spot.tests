@@ -186,3 +186,25 @@ test "most aimed rays arrive, however small the stop or steep the angle" (slant:
   (design, field) = each((samples.fisheye(iris), 89.0), (samples.double_gauss(iris), 18.0))
   expect aimed(design, [field * F64(slant) / 128.0]).rays.arrived >= 250
 }
+
+// Measures with a square grid of 49,000 rays across the whole first surface.
+fn expect_as_wide_beam(design: Design, angles: FieldAngles) {
+  wanted = measure(design, Beam { ..Beam.new(design, 3, angles), points: samples.grid(250) })
+  found = aimed(design, angles, 3000)
+  expect_within(2.0, found.light_by_angle, wanted.light_by_angle)
+  expect_within(2.0, sensor(found).blur_by_angle, sensor(wanted).blur_by_angle)
+  expect_within(2.0, [sensor(found).blur], [sensor(wanted).blur])
+}
+
+test "aiming measures what a far finer wide beam does" {
+  expect_as_wide_beam(samples.double_gauss(each(8.0, 20.0, 60.0)), [0.0, each(-19.0, 7.0, 16.0)])
+}
+
+test "an angle that uses the wide beam keeps its weight beside one that is aimed" {
+  // A level light fills the dome's whole beam, and a steep one two thirds of it.
+  dome = samples.from_radii([(5.0, 14.0, 10.0, 1.8)])
+  angles: FieldAngles = [0.0, 70.0]
+  bundles = Beam.new(dome, 3, angles, is_aimed: true).shine_through(Lens.new(dome)).bundles
+  expect bundles[0].coverage == 1.0 and bundles[1].coverage < 0.7
+  expect_as_wide_beam(dome, angles)
+}
