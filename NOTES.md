@@ -1,7 +1,11 @@
 # Notes
 
 ## Open questions about the spec
-None.
+- In an aimed study, how should a lens be judged if it can't be aimed at, and only a handful of the
+  wide beam's rays get through? By the plain area, some passed with 82% of the light where 90% was
+  asked for, which breaks rule 12. So their arrivals are discounted, as README.md says. In random,
+  strongly aberrated designs, that let none pass wrongly, and about 6 good lenses in 1,000 were too
+  dark. Would you rather that such a lens got more rays than you asked for?
 
 ## Rules that must always hold
 1. Every ray that is launched is counted exactly once: as arrived, blocked or internally reflected.
@@ -35,6 +39,9 @@ None.
   The rays follow it paraxially, so strong aberration can still gain or lose one at its edge.
 - An imagined lens is aimed at through the surface that is its design's stop, even if its errors
   make another opening the narrowest.
+- An aimed light is up to about 0.1% over, and varies by about a part in 100,000 with where the lens
+  stands. So with `aim`, a `min_light_percent` of 100 may fail a lens whose errors cost it no light.
+- Two openings only tie for the stop if their beams' widths are equal in floating point.
 - Aiming finds no light that the wide beam lacks, such as what a concave first surface's rim shades.
 - A gap's error moves all the later surfaces. An index of exactly 1 is air, and has no error.
 - With the same seed, a longer study begins with a shorter one's trials, and changing one tolerance

@@ -49,7 +49,7 @@ replies of studies come in between. Lengths are in millimeters, and angles in de
 | `create` | `surfaces` | `created`, with the handle in `design` |
 | `release` | `design` | `released` |
 | `focus` | `design` | `focus`, with the paraxial `focal_length`, `back_focus`, `stop` and `f_number`, or else `afocal` |
-| `blur` | `design`, and optionally `rays` and `angles` | `blur` |
+| `blur` | `design`, and optionally `rays`, `angles` and `aim` | `blur` |
 | `study` | see below | `started`, `ranking`, any number of `progress`, and `finished` |
 | `cancel` | `study`, the number from `started` | `canceled`, after the study's replies end with `stopped` |
 
@@ -78,27 +78,60 @@ that can't be made is neither refused nor failed for that.
 
 ### Blur
 For each of 1 to 8 `angles` from the axis (-89 to 89, by default `[0]`), a parallel beam of `rays`
-rays (3 to 10,000, by default 256) covers the first surface evenly. The reply has:
+rays (3 to 10,000, by default 256) covers the first surface evenly. That's the *wide beam*. The
+reply has:
 - `rays`: how many were `launched`, and how many `arrived`, were `blocked` or were `reflected`.
-- `arrived_by_angle`. If an iris lets few through, launch more.
+- `arrived_by_angle`. If an iris lets few through, aim the beam, or launch more.
 - `light_by_angle`: the area of the incoming light that arrives, in square millimeters, measured
   square to the beam. It's 0 where nothing arrives.
 - `at_sensor` and `at_best_focus`, each with the sensor's `distance` from the last surface, the
   `blur` and the `blur_by_angle`. A blur is the RMS distance of the rays from the center of their
   own angle's spot. The best focus is the one flat plane with the least blur over all the angles.
+  There, and in the overall `blur`, each angle weighs the share of its wide beam that would arrive.
 
 Both spots are null if fewer than three rays arrive at some angle. `at_best_focus` is also null if the
 rays don't converge behind the lens.
 
+### Aiming
+Set `aim` to true in a `blur` or a `study` when the stop blocks much of the wide beam, as it does in
+a lens that is stopped down, a fisheye or a pinhole. It's false by default. This is a singlet with
+an iris at f/44:
+
+    {"id":1,"call":"create","surfaces":[{"curvature":0.02,"gap":3,"opening":20,"index":1.5},{"curvature":0,"gap":10,"opening":20,"index":1},{"curvature":0,"gap":88,"opening":2,"index":1}]}
+    {"id":2,"call":"blur","design":1,"angles":[0,10]}
+    {"id":3,"call":"blur","design":1,"angles":[0,10],"aim":true}
+
+    {"type":"blur","id":2,…,"arrived_by_angle":[3,4],"light_by_angle":[3.68,4.83],…}
+    {"type":"blur","id":3,…,"arrived_by_angle":[256,256],"light_by_angle":[4.06,4.04],…}
+
+Each angle's `rays` are then spread evenly over just the incoming light that passes the stop, which
+is found by tracing real rays. Those that only find the aim aren't counted. Surfaces behind the stop
+may still block or reflect the rest, so a corner that they cut off may need more `rays`. The light,
+the blurs and the angles' weights mean what they do without `aim`, and are only sampled better.
+
+Finding the aim takes as long as 1,000 to 3,000 rays at each angle, or more in a fisheye. It gains
+nothing if most of the wide beam arrives already. An angle uses the wide beam, with no error, if one
+aim can't cover all its light, as with most rings and separate patches. Finding that out can take as
+long as 70,000 rays.
+
+**How faint a patch could go unnoticed.** The search starts with a grid of rays over the wide beam,
+6.3% of its width apart. So it always notices a patch that holds a circle 9% as wide as the beam,
+which is 0.8% of its area. For fainter ones, it looks closer wherever neighboring rays pass on both
+sides of an opening, or bend enough that one between them might get through. That finds pinholes and
+hairline rings, down to 10^-12 of the beam's width. A patch fainter than that 0.8% is missed if the
+rays swerve into it with no sign in their neighbors, or if it lies right beside another. In 12,000
+random, strongly aberrated lenses that could be aimed at, the aim never left out more than 0.4% of
+the light that a grid of 280,000 rays found.
+
 ### Studies
 | Field | Meaning |
 |-|-|
-| `design`, `rays`, `angles` | as for `blur` |
+| `design`, `rays`, `angles`, `aim` | as for `blur` |
 | `seed` | a signed 64-bit integer |
 | `trials` | how many lenses to imagine, from 1 to 10,000,000 |
 | `tolerances` | a list with one entry for each surface, or a single entry for them all |
 | `max_blur` | the most blur that passes, at each lens's own best focus |
-| `min_light_percent` | the share of the design's arrivals that must still arrive at each angle, by default 90 |
+| `min_light_percent` | the share of the design's light that must still arrive at each angle, by default 90 |
 | `report_every` | the number of trials between reports, by default a tenth of them |
 
 An entry of `tolerances` may have a `curvature` (up to 1), `gap` (100), `index` (0.5), `decenter`
@@ -109,18 +142,28 @@ even the two sides of one glass, so a study can't describe a well-made element t
 `progress`, `finished` and `stopped` have the running totals: `tried`, `passed`, `too_blurred`,
 `too_dark`, `share_passed` (once a lens has been tried) and `rays`.
 
-Light is measured by counting rays, so a study needs at least 40 to arrive at every angle through the
-design with no errors. These are the counts that `blur` gives in `arrived_by_angle`, for the same
-`rays` and `angles`. With fewer, it's refused as `too_few_rays`, even if `min_light_percent` is 0 or
-the design has no focus. The message gives the first angle with the fewest arrivals, and how many it
-had. Raise `rays`, and ask again. An imagined lens may pass with fewer than 40.
+Light is measured by counting rays, so a study needs at least 40 to arrive at every angle through
+the design with no errors. These are the counts that `blur` gives in `arrived_by_angle`, for the
+same `rays`, `angles` and `aim`. With fewer, it's refused as `too_few_rays`, even if
+`min_light_percent` is 0 or the design has no focus. The message gives the first angle with the
+fewest arrivals, and how many it had. Set `aim` or raise `rays`, and ask again. An imagined lens may
+pass with fewer than 40.
 
-`ranking` lists the `surfaces`, numbered from 0, beginning with the one that most needs care. To rank
-them, each error is tried alone at both ends of its tolerance. `blur_growth` is the root sum of
+Without `aim`, a lens's count of arrivals is compared with the design's. With it, the same seed
+imagines the same lenses, each is aimed at as it was made, and its light is compared, as an area,
+with the design's `light_by_angle`. So a lens whose errors narrow its beam is too dark, even if
+every ray arrives.
+
+A lens that can't be aimed at may get only a handful of the wide beam's rays through. If the
+design's light would fill fewer than 30 of them, n arrivals only count as n − 2√n, so that luck
+doesn't pass a dark lens. That can fail a good one, and more `rays` make it rarer.
+
+`ranking` lists the `surfaces`, numbered from 0, beginning with the one that most needs care. To
+rank them, each error is tried alone at both ends of its tolerance. `blur_growth` is the root sum of
 squares of the blur that a surface's errors add, and `worst_flaw` names the worst of them. A surface
 `ruins_lens`, and comes first, if one error can leave the lens too dark or with no focus. Ranking
 takes as long as 14 trials for each surface. That's milliseconds for a triplet, and about two
-minutes for the largest design and beam.
+minutes for the largest design and beam. With `aim`, it can be ten times that if no aim is found.
 
 A client that closes its sending side still gets its studies' results, along with a
 `{"type":"working"}` about once a second.
@@ -136,8 +179,8 @@ An `error` has a `code` and a `message`.
 The proofs cover every call that returns. They don't rule out a panic, or say how long a call takes.
 
 Proved of calls:
-- A `focus` or a `blur` is about the design that its handle names, and a blur uses the number of rays
-  and the angles that were asked for. The answer to any call has that call's `id`.
+- A `focus` or a `blur` is about the design that its handle names, and a blur uses the number of
+  rays, the angles and the `aim` that were asked for. The answer to any call has that call's `id`.
 - A `study` starts one study, of that design, with the seed, beam, goal, trials and reports that were
   asked for, and with each surface's own tolerances.
 - A study only starts if at least 40 rays get through the design at every angle, as a `blur` counts
@@ -147,19 +190,24 @@ Proved of calls:
 - No call changes a running study, except a cancel that names it. So a release doesn't.
 - No call loses a design, except a release that names it, and a handle never comes to mean another.
 
-Proved of rays and blur, given where each ray starts and the path that it takes:
+Proved of rays and blur, given where each ray starts, the area that it stands for and the path that
+it takes:
 - In a blur, a trial and a study's report, each ray is counted once, under its own fate. The counts
   add up to those launched, and that's the beam's size for each lens.
+- An angle's light is the area that its rays were spread over, times the share of them that arrive.
 - A blur is the RMS distance of all the rays that arrive from the centers of their spots, as
-  src/sharpness.stet defines it in floating point. So it can't hide a wild ray: of n arrivals, none
-  misses by more than √n blurs, but for rounding.
+  src/sharpness.stet defines it in floating point. Without `aim`, every ray has the same weight. So
+  a blur can't hide a wild ray: one with an nth of the weight misses by √n blurs at most, but for
+  rounding.
 - The best focus is where the least-squares formula puts it, and is behind the lens. That no other
   plane is sharper is only tested.
 
 Proved of studies:
 - Each error of an imagined lens is within its own surface's tolerance, and is made in that surface.
-- A trial passes exactly when its lens keeps enough light at every angle, and has a best focus with no
-  more than the blur allowed. It's too dark exactly when it lacks that light.
+- A trial passes exactly when its lens keeps enough light at every angle, and has a best focus with
+  no more than the blur allowed. It's too dark exactly when it lacks that light. That's the light
+  that its rays show, by count or, with `aim`, by area. How near that is to the true light is only
+  tested.
 - A report's counts are those of the trials so far. They depend only on the design, the seed and the
   study's settings, and not on batches or other calls.
 - A connection's studies take turns in order. Each turn hands back the same study, further on,
@@ -171,10 +219,16 @@ Only tested:
 - The path of a ray and the focal length. They're compared with the lensmaker's equation, Gauss's
   formula, a trigonometric and a geometric ray trace, third-order aberration theory, and exact cases
   such as a ball and a prism.
-- That a beam covers the first surface evenly, at any angle and with any errors. It's compared with
-  the cosine law of illumination.
-- That moving a stop lets the same number of rays through, even if it isn't the smallest opening or
-  lies beyond a focus. That's tested along the axis, in lenses with little aberration.
+- The stop and the f-number, against known lenses and real rays near the axis.
+- That the wide beam covers the first surface evenly, at any angle and with any errors. It's
+  compared with the cosine law of illumination.
+- That an aim covers all the light evenly, that its area and weight are right, and that most of its
+  rays arrive. It's compared with exact shapes, and with fine grids in camera lenses and random
+  ones.
+- That calls without `aim` give the numbers that they did before there was aiming.
+- That moving a stop, without `aim`, lets the same number of rays through, even if it isn't the
+  smallest opening or lies beyond a focus. That's tested along the axis, in lenses with little
+  aberration.
 - That a trial draws its errors from the whole seed and its own number, evenly and independently.
 - Reading calls, with their defaults, and writing and sending replies. That includes `share_passed`,
   and the `id` on an error or on a study's later replies. The whole server is compared with a plain
@@ -184,5 +238,7 @@ Only tested:
 
 Checked as the server runs:
 - The ranges of a call's numbers, as it's read.
+- That every ray which the search saw pass the stop lies in the aimed beam, or within 1% of its
+  edge. If one doesn't, that angle uses the wide beam.
 - That the blur which an error adds is a number, before it's ranked. No known design fails this, and
   one that did would end its connection.
