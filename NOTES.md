@@ -1,11 +1,11 @@
 # Notes
 
 ## Open questions about the spec
-- In an aimed study, how should a lens be judged if it can't be aimed at, and only a handful of the
-  wide beam's rays get through? By the plain area, some passed with 82% of the light where 90% was
-  asked for, which breaks rule 12. So their arrivals are discounted, as README.md says. In random,
-  strongly aberrated designs, that let none pass wrongly, and about 6 good lenses in 1,000 were too
-  dark. Would you rather that such a lens got more rays than you asked for?
+- Should `set_f_number` give up the handle that it's called with? The ticket doesn't say, and rule 4
+  says that a handle means its design until you release it. So the reply has a new handle, and the
+  old one stays as it was. Each turn of the ring then takes one of a connection's 256 handles until
+  you release it, and the call can be refused as `too_many_designs` or `server_full`, as a `create`
+  can, though the ticket lists neither.
 
 ## Rules that must always hold
 1. Every ray that is launched is counted exactly once: as arrived, blocked or internally reflected.
@@ -23,6 +23,11 @@
     light and the blur that the wide beam would with unlimited rays, apart from sampling.
 12. A lens that has lost more light than I allow never passes because its beam was aimed.
 13. A call without `aim` gives the numbers that it gave before there was aiming.
+14. A lens never gets more rays than I asked for, even if it can't be aimed at. Rays that only find
+    the aim aren't counted.
+15. When `set_f_number` succeeds, `focus` gives the f-number that I asked for, to one part in a
+    billion. I never get a slower lens without being told.
+16. `set_f_number` alters one opening, and never a curvature, a gap or an index.
 
 ## Other rules that a user would notice
 - A ray is blocked if it misses a surface, meets it outside its opening or on the far half of its
@@ -42,6 +47,10 @@
 - An aimed light is up to about 0.1% over, and varies by about a part in 100,000 with where the lens
   stands. So with `aim`, a `min_light_percent` of 100 may fail a lens whose errors cost it no light.
 - Two openings only tie for the stop if their beams' widths are equal in floating point.
+- `set_f_number` never makes another surface the stop. At the very end of the range, it stops a
+  rounding error short of a tie that it would lose, so the next call adjusts the same surface.
+- An f-number that is beyond the end of the range by under one part in a billion gets that end.
+- `set_f_number` gives a new handle even if the design has that f-number already.
 - Aiming finds no light that the wide beam lacks, such as what a concave first surface's rim shades.
 - A gap's error moves all the later surfaces. An index of exactly 1 is air, and has no error.
 - With the same seed, a longer study begins with a shorter one's trials, and changing one tolerance
