@@ -1,0 +1,54 @@
+// The aperture ring: it widens or narrows a design's stop to give an f-number.
+import ./design { Design, Diameter, Surface, fits_sphere, max_opening, min_opening }
+import ./paraxial { Stop }
+
+pub type FNumber = F64 where it > 0.0, "must be a number above 0"
+
+const relative_tolerance = 1e-9
+
+pub data Adjusted { design: Design, stop: Int, opening: Diameter }
+
+pub type RingError =
+  | afocal
+  | out_of_reach(F64)  // the nearest f-number that can be reached
+
+// Returns a copy of the design that has this f-number, and still has the same stop.
+pub fn set_f_number(design: Design, f_number: FNumber) -> Adjusted fails RingError {
+  focus = paraxial.focus(design) else fail RingError.afocal
+  Stop { surface: stop, scale } = paraxial.stop(design)
+  wanted = focus.focal_length.abs() / f_number * scale.abs()
+  opening = nearest_allowed(design, stop, wanted.clamp(min_opening, max_opening))
+
+  adjusted = with_opening(design, stop, opening)
+  reached = paraxial.focus(adjusted)?.f_number else panic("an opening doesn't change the focus")
+  if not reached.is_near(f_number, relative_tolerance * f_number) {
+    fail RingError.out_of_reach(reached)
+  }
+
+  Adjusted { design: adjusted, stop, opening }
+}
+
+// Returns the opening nearest to `wanted` that the stop can have. The end of its range is found by
+// bisection, since a formula could round to just past it.
+fn nearest_allowed(design: Design, stop: Int, wanted: Diameter) -> Diameter {
+  if is_allowed(design, stop, wanted) { return wanted }
+
+  var allowed: Diameter = design.surfaces[stop].opening, too_wide: Diameter = wanted
+  loop {
+    middle = (allowed + too_wide) / 2.0
+    if not (allowed < middle < too_wide) { return allowed }
+    if is_allowed(design, stop, middle) { allowed = middle } else { too_wide = middle }
+  }
+}
+
+// Whether the surface can have this opening, and still be the stop.
+fn is_allowed(design: Design, stop: Int, opening: Diameter) -> Bool {
+  fits_sphere(opening, design.surfaces[stop].curvature)
+    and paraxial.stop(with_opening(design, stop, opening)).surface == stop
+}
+
+fn with_opening(design: Design, at: Int, opening: Diameter) -> Design {
+  var surfaces = design.surfaces
+  surfaces[at] = Surface { ..surfaces[at], opening }
+  Design { surfaces }
+}
