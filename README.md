@@ -49,6 +49,7 @@ replies of studies come in between. Lengths are in millimeters, and angles in de
 | `create` | `surfaces` | `created`, with the handle in `design` |
 | `release` | `design` | `released` |
 | `focus` | `design` | `focus`, with the paraxial `focal_length`, `back_focus`, `stop` and `f_number`, or else `afocal` |
+| `set_f_number` | `design` and `f_number` | `f_number_set`, with a new handle in `design`, the `stop` and its new `opening` |
 | `blur` | `design`, and optionally `rays`, `angles` and `aim` | `blur` |
 | `study` | see below | `started`, `ranking`, any number of `progress`, and `finished` |
 | `cancel` | `study`, the number from `started` | `canceled`, after the study's replies end with `stopped` |
@@ -75,6 +76,32 @@ diameter.
 
 Nothing checks for crossed faces or a negative thickness, in a design or in an imagined lens. A lens
 that can't be made is neither refused nor failed for that.
+
+### Setting the f-number
+`set_f_number` widens or narrows the opening of a design's stop until the lens has the `f_number`
+that you give, which is any number above 0, to one part in a billion. Nothing else in the lens
+changes. With the singlet above as design 1:
+
+    {"id":2,"call":"set_f_number","design":1,"f_number":20}
+    {"id":3,"call":"focus","design":2}
+    {"id":4,"call":"set_f_number","design":2,"f_number":8}
+
+    {"type":"f_number_set","id":2,"design":2,"stop":0,"opening":5}
+    {"type":"focus","id":3,"focal_length":100,"back_focus":98,"stop":0,"f_number":20}
+    {"type":"error","id":4,"code":"out_of_reach","message":"the nearest f-number that the stop can reach is 8.909090909090908"}
+
+Carry on with the handle in the reply. It's just as if you had created the design with that opening,
+and you can set its f-number again, up or down. The old handle still means the old design, so you can
+hold a lens at f/4, f/8 and f/11 at once. Each counts toward the connection's 256, so release those
+that you've finished with.
+
+The call is refused for the first of these, and then changes nothing:
+- `bad_call`, and then `no_such_design`.
+- `no_focus`, if the design is afocal.
+- `out_of_reach`, if the opening would be out of its range or wider than its sphere, or another
+  surface would become the stop first. The message ends with the nearest f-number that can be
+  reached, which you can ask for as it's written.
+- `server_full`, and then `too_many_designs`, as for a `create`.
 
 ### Blur
 For each of 1 to 8 `angles` from the axis (-89 to 89, by default `[0]`), a parallel beam of `rays`
@@ -171,7 +198,7 @@ A client that closes its sending side still gets its studies' results, along wit
 ### Errors
 An `error` has a `code` and a `message`.
 - These refuse one call: `bad_call`, `no_such_design`, `no_such_study`, `too_few_rays`, `no_focus`,
-  `too_many_designs`, `too_many_studies` and `server_full`.
+  `out_of_reach`, `too_many_designs`, `too_many_studies` and `server_full`.
 - These have no `id`, and close the connection: `not_a_call` (the line isn't a JSON object with an
   integer `id`), `line_too_long`, `idle`, `shutting_down` and `server_full`.
 

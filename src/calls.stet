@@ -2,11 +2,12 @@
 import cores
 import server/config
 import server/listener
+import ./aperture { Adjusted, FNumber }
 import ./beam { Beam }
 import ./design { Design }
 import ./lens { Lens }
 import ./paraxial
-import ./protocol { Call, Code, OnDesign, Refusal, Reply, Response, Started, StudyCall }
+import ./protocol { Call, Code, FNumberSet, OnDesign, Refusal, Reply, Response, Started, StudyCall }
 import ./session { Job, Session }
 import ./spot
 import ./study { Study }
@@ -64,6 +65,12 @@ pub fn run(edit session: Session, id: Int, call: Call) -> List<Response> {
         :afocal
       }
     }
+    :set_f_number(asked) => {
+      // A handle never comes to mean another design, so the adjusted one gets its own.
+      Adjusted { design, stop, opening } = adjust(session.design(asked.design), asked.f_number)
+      check_memory()
+      :f_number_set(FNumberSet { design: session.create(design), stop, opening })
+    }
     :blur(asked) => {
       design = session.design(asked.design)
       :blur(
@@ -86,6 +93,18 @@ pub fn run(edit session: Session, id: Int, call: Call) -> List<Response> {
 
   responses.push(Response(id, reply))
   responses
+}
+
+fn adjust(design: Design, f_number: FNumber) -> Adjusted fails Refusal {
+  aperture.set_f_number(design, f_number) catch e {
+    fail match e {
+      :afocal => Refusal { code: :no_focus, message: "the design is afocal, so it has no f-number" }
+      :out_of_reach(nearest) => Refusal {
+        code: :out_of_reach,
+        message: "the nearest f-number that the stop can reach is {nearest}",
+      }
+    }
+  }
 }
 
 fn prepare_study(design: Design, asked: StudyCall) -> Study {
@@ -161,6 +180,10 @@ spec fn is_answer(reply: Reply, id: Int, call: Call, before: Session, after: Ses
       :afocal => paraxial.focus(design) is none
       else => false
     }
+    :set_f_number(asked) => before.designs.has(asked.design)
+      and reply is :f_number_set(made)
+      and made.design > before.last_handle
+      and after.designs.has(made.design)
     :blur(asked) => before.designs.get(asked.design) is some(design)
       and reply is :blur(found)
       and identical(
@@ -187,6 +210,12 @@ spec fn is_reason(code: Code, call: Call, session: Session) -> Bool {
       code == :server_full or (code == :too_many_designs and session.designs.size == 256)
     :release(target) | :focus(target) =>
       code == :no_such_design and not session.designs.has(target.design)
+    :set_f_number(asked) => {
+      design = session.designs.get(asked.design) else return code == :no_such_design
+      if paraxial.focus(design) is none { return code == :no_focus }
+      code is :out_of_reach | :server_full
+        or (code == :too_many_designs and session.designs.size == 256)
+    }
     :blur(asked) => code == :no_such_design and not session.designs.has(asked.design)
     :study(asked) => {
       if code == :server_full { return true }

@@ -403,6 +403,87 @@ test "a study is refused exactly when a blur counts under 40 at some angle" (
   })
 }
 
+fn set_f_number(handle: Int, f_number: F64) -> Text {
+  `{"id":8,"call":"set_f_number","design":` + "{handle}" + `,"f_number":` + "{f_number}}"
+}
+
+fn focus(handle: Int) -> Text { `{"id":3,"call":"focus","design":` + "{handle}}" }
+
+fn float(line: Str, name: Str) -> F64 { json.parse(line).at(name).float() }
+
+fn code(line: Str) -> Text { json.parse(line).at("code").text() }
+
+// Returns the f-number that an `out_of_reach` ends with.
+fn nearest(line: Str) -> F64 {
+  expect code(line) == "out_of_reach"
+  json.parse(line).at("message").text().words().last()?.to_float() else panic("it gives no number")
+}
+
+const readme_back = `{"curvature":0,"gap":98,"opening":11,"index":1}`
+
+test "setting an f-number gives a new handle, and the old one keeps its design" with scenarios {
+  with_server(() => {
+    _ = ask("a", create([front, readme_back]))
+    expect ask("a", set_f_number(1, 20.0))
+      == `{"type":"f_number_set","id":8,"design":2,"stop":0,"opening":5}`
+    expect float(ask("a", focus(1)), "f_number") == 10.0
+
+    _ = ask("a", release_first)
+    expect ask("a", focus(2))
+      == `{"type":"focus","id":3,"focal_length":100,"back_focus":98,"stop":0,"f_number":20}`
+    blur = json.parse(ask("a", `{"id":3,"call":"blur","design":2}`))
+    expect blur.at("light_by_angle").items().list()[0].float().is_near(19.635, 0.0005)
+  })
+}
+
+test "an f-number out of reach changes nothing, and the nearest can be asked for" with scenarios {
+  with_server(() => {
+    _ = ask("a", create([front, readme_back]))
+    expect float(ask("a", set_f_number(1, 9.0)), "opening").is_near(11.1111, 0.00005)
+    fastest = nearest(ask("a", set_f_number(2, 8.0)))
+    expect fastest.is_near(8.909, 0.0005)
+    expect ask("a", set_f_number(2, 200_000.0))
+      == `{"type":"error","id":8,"code":"out_of_reach",`
+        + `"message":"the nearest f-number that the stop can reach is 100000"}`
+    expect float(ask("a", focus(2)), "f_number").is_near(9.0, 9e-9)
+    expect number(ask("a", set_f_number(2, fastest)), "design") == 3
+  })
+}
+
+test "setting an f-number is refused for the first of its faults" with scenarios {
+  with_server(() => {
+    window = samples.from_radii([(0.0, 5.0, 10.0, 1.5), (0.0, 5.0, 10.0, 1.0)])
+    _ = send("a", [create([front, readme_back]), create_design(window)])
+    for handle in [1, 2, 999] {
+      start = `{"id":8,"call":"set_f_number","design":` + "{handle}"
+      expect code(ask("a", start + "}")) == "bad_call"
+      for bad in ["0", "-0.0", "-8", `"8"`, "null", "true", "1e999", `"Infinity"`, `8,"stop":0`] {
+        expect code(ask("a", start + `,"f_number":` + bad + "}")) == "bad_call"
+      }
+    }
+
+    expect code(ask("a", set_f_number(999, 8.0))) == "no_such_design"
+    expect code(ask("b", set_f_number(1, 20.0))) == "no_such_design"
+    expect code(ask("a", set_f_number(2, 8.0))) == "no_focus"
+    expect number(ask("a", set_f_number(1, 20.0)), "design") == 3
+  })
+}
+
+test "setting an f-number needs room for a design, but other faults come first" with scenarios {
+  with_server(() => {
+    line = create([front, readme_back])
+    _ = send("a", List.filled(255, line[..]))
+    _ = ask("a", create([back]))
+    expect code(ask("a", set_f_number(256, 20.0))) == "no_focus"
+    expect code(ask("a", set_f_number(1, 8.0))) == "out_of_reach"
+    expect code(ask("a", set_f_number(1, 20.0))) == "too_many_designs"
+    expect float(ask("a", focus(1)), "f_number") == 10.0
+
+    _ = ask("a", release_first)
+    expect number(ask("a", set_f_number(2, 20.0)), "design") == 257
+  })
+}
+
 type Few = Int where 1 <= it <= 3
 
 data StudyOrder {

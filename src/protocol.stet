@@ -1,6 +1,7 @@
 // The messages on the wire. Each is one line of JSON, and README.md describes them.
 import format { Flat }
 import json { Json }
+import ./aperture { FNumber }
 import ./beam { FieldAngles, RaysPerAngle }
 import ./design { Design }
 import ./paraxial { Focus }
@@ -16,6 +17,7 @@ pub type Call =
   | create(Design)
   | release(OnDesign)
   | focus(OnDesign)
+  | set_f_number(FNumberCall)
   | blur(BlurCall)
   | study(StudyCall)
   | cancel(OnStudy)
@@ -24,6 +26,7 @@ pub Call is Json { tag = :member("call") }
 
 pub data OnDesign { design: Int }
 pub data OnStudy { study: Int }
+pub data FNumberCall { design: Int, f_number: FNumber }
 
 pub data BlurCall {
   design: Int,
@@ -50,6 +53,7 @@ pub type Reply =
   | released(OnDesign)
   | focus(Focus)
   | afocal
+  | f_number_set(FNumberSet)
   | blur(Measurement)
   | started(Started)
   | ranking(Ranking)
@@ -62,6 +66,7 @@ pub type Reply =
 
 pub Reply is Json { tag = :member("type") }
 
+pub data FNumberSet { design: Int, stop: Int, opening: F64 }
 pub data Started { study: Int, nominal_blur: F64 }
 pub data Ranking { surfaces: List<Sensitivity> }
 pub data Refusal { code: Code, message: Text }
@@ -72,6 +77,7 @@ pub type Code =
   | no_such_study
   | too_few_rays
   | no_focus
+  | out_of_reach
   | too_many_designs
   | too_many_studies
   | server_full
