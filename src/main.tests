@@ -4,7 +4,7 @@ import json
 import tasks
 import server/scenarios { checkpoint, send_sigterm, wait, write_bytes }
 import ./beam { Beam }
-import ./design { Design }
+import ./design { Design, Surface }
 import ./paraxial
 import ./samples
 import ./spot
@@ -450,6 +450,16 @@ test "an f-number out of reach changes nothing, and the nearest can be asked for
   })
 }
 
+test "setting an f-number doesn't disturb a study of the old design" with scenarios {
+  with_server(() => {
+    alone = replies_to(5, send("alone", [create([front, back]), study(5, 20)]))
+    lines = send("a", [create([front, back]), study(5, 20), set_f_number(1, 20.0)])
+    set = lines.find_where(line => kind(line) == "f_number_set") else panic("it wasn't set")
+    expect set < lines.size - 5  // The study was still running.
+    expect replies_to(5, lines) == alone
+  })
+}
+
 test "setting an f-number is refused for the first of its faults" with scenarios {
   with_server(() => {
     window = samples.from_radii([(0.0, 5.0, 10.0, 1.5), (0.0, 5.0, 10.0, 1.0)])
@@ -495,12 +505,22 @@ data StudyOrder {
   is_aimed: Bool,
 }
 
-type Action = create(Few) | release(Few) | focus(Few) | blur(Few) | study(StudyOrder)
+type Action =
+  | create(Few)
+  | release(Few)
+  | focus(Few)
+  | set_f_number(Few, Few)
+  | blur(Few)
+  | study(StudyOrder)
+
 type Actions = List<Action> where it.size <= 8
 
 fn design_of(strength: Few) -> Design {
   samples.from_radii([(56.0 - 3.0 * F64(strength), 3.0, 10.0, 1.5), (0.0, 98.0, 10.0, 1.0)])
 }
+
+// The first of these, f/8, is too fast for all of those designs.
+fn f_number_at(click: Few) -> F64 { 4.0 + 4.0 * F64(click) }
 
 fn StudyOrder.tolerances(self) -> List<Tolerances> {
   sloppy = Tolerances { curvature: 0.004, decenter: 0.5 }
@@ -512,6 +532,8 @@ fn Action.line(self, id: Int) -> Text {
     :create(strength) => "'create','surfaces':{json.encode(design_of(strength).surfaces)}"
     :release(handle) => "'release','design':{handle}"
     :focus(handle) => "'focus','design':{handle}"
+    :set_f_number(handle, click) =>
+      "'set_f_number','design':{handle},'f_number':{f_number_at(click)}"
     :blur(handle) => "'blur','design':{handle},'rays':5,'angles':[1,0]"
     :study(order) =>
       "'study','design':{order.handle},'seed':{order.seed},'trials':{2 * order.trials},"
@@ -567,7 +589,7 @@ fn expect_replies(lines: [Text], actions: [Action]) {
         designs.push(design_of(strength))
         designs.size
       }
-      :release(named) | :focus(named) | :blur(named) => named
+      :release(named) | :focus(named) | :set_f_number(named, _) | :blur(named) => named
       :study(order) => order.handle
     }
 
@@ -587,6 +609,20 @@ fn expect_replies(lines: [Text], actions: [Action]) {
       :focus(_) => {
         expect replies.map(kind) == ["focus"]
         expect first.at("focal_length").float() == paraxial.focus(design)?.focal_length
+        expect first.at("f_number").float() == paraxial.focus(design)?.f_number
+      }
+      :set_f_number(_, 1) => expect replies.map(code) == ["out_of_reach"]
+      :set_f_number(_, click) => {
+        // The stop is the first surface, so its opening is the beam's width.
+        focal_length = 2.0 / design.surfaces[0].curvature
+        opening = first.at("opening").float()
+        expect replies.map(kind) == ["f_number_set"] and first.at("stop").int() == 0
+        expect opening.is_near(focal_length / f_number_at(click), 1e-12)
+
+        var surfaces = design.surfaces
+        surfaces[0] = Surface { ..surfaces[0], opening }
+        designs.push(Design { surfaces })
+        expect first.at("design").int() == designs.size
       }
       :blur(_) => {
         expect replies.map(kind) == ["blur"]
