@@ -208,12 +208,15 @@ The proofs cover every call that returns. They don't rule out a panic, or say ho
 Proved of calls:
 - A `focus` or a `blur` is about the design that its handle names, and a blur uses the number of
   rays, the angles and the `aim` that were asked for. The answer to any call has that call's `id`.
+- A `set_f_number` that succeeds gives a new handle, to the design that was named with only its stop's
+  opening changed. That surface is still the stop, and the reply has its number and its opening.
 - A `study` starts one study, of that design, with the seed, beam, goal, trials and reports that were
   asked for, and with each surface's own tolerances.
 - A study only starts if at least 40 rays get through the design at every angle, as a `blur` counts
   them. It's never refused as `too_few_rays` when they do, nor as `no_focus` when they don't.
 - Once it has been read, a call is only refused for the reason that its code gives, and then it
-  changes nothing. That leaves out `server_full`, since a proof can't see the server's memory.
+  changes nothing. That leaves out `server_full`, since a proof can't see the server's memory. Of
+  `out_of_reach`, it's only proved that the design isn't afocal, and that nothing changes.
 - No call changes a running study, except a cancel that names it. So a release doesn't.
 - No call loses a design, except a release that names it, and a handle never comes to mean another.
 
@@ -247,6 +250,9 @@ Only tested:
   formula, a trigonometric and a geometric ray trace, third-order aberration theory, and exact cases
   such as a ball and a prism.
 - The stop and the f-number, against known lenses and real rays near the axis.
+- That `set_f_number` is refused as `out_of_reach` just when no opening would do, and that its
+  message gives the nearest f-number. It's compared with a formula for the range, and with openings
+  that are typed in.
 - That the wide beam covers the first surface evenly, at any angle and with any errors. It's
   compared with the cosine law of illumination.
 - That an aim covers all the light evenly, that its area and weight are right, and that most of its
@@ -265,6 +271,8 @@ Only tested:
 
 Checked as the server runs:
 - The ranges of a call's numbers, as it's read.
+- That `focus` gives the f-number that was asked for, before any `set_f_number` succeeds. It's proved
+  that no call skips this check.
 - That every ray which the search saw pass the stop lies in the aimed beam, or within 1% of its
   edge. If one doesn't, that angle uses the wide beam.
 - That the blur which an error adds is a number, before it's ranked. No known design fails this, and

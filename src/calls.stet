@@ -180,10 +180,15 @@ spec fn is_answer(reply: Reply, id: Int, call: Call, before: Session, after: Ses
       :afocal => paraxial.focus(design) is none
       else => false
     }
-    :set_f_number(asked) => before.designs.has(asked.design)
-      and reply is :f_number_set(made)
-      and made.design > before.last_handle
-      and after.designs.has(made.design)
+    :set_f_number(asked) => {
+      original = before.designs.get(asked.design) else return false
+      :f_number_set(made) = reply else return false
+      design = after.designs.get(made.design) else return false
+      adjusted = Adjusted { design, stop: made.stop, opening: made.opening }
+      made.design > before.last_handle
+        and adjusted.is_made_from(original)
+        and adjusted.has_f_number(asked.f_number)
+    }
     :blur(asked) => before.designs.get(asked.design) is some(design)
       and reply is :blur(found)
       and identical(

@@ -3,7 +3,7 @@ import format { Flat }
 import json { Json }
 import ./aperture { FNumber }
 import ./beam { FieldAngles, RaysPerAngle }
-import ./design { Design }
+import ./design { Design, Diameter }
 import ./paraxial { Focus }
 import ./spot { Measurement }
 import ./study { Report, TrialCount }
@@ -66,7 +66,7 @@ pub type Reply =
 
 pub Reply is Json { tag = :member("type") }
 
-pub data FNumberSet { design: Int, stop: Int, opening: F64 }
+pub data FNumberSet { design: Int, stop: Int, opening: Diameter }
 pub data Started { study: Int, nominal_blur: F64 }
 pub data Ranking { surfaces: List<Sensitivity> }
 pub data Refusal { code: Code, message: Text }
