@@ -124,3 +124,17 @@ test "any design can be set, again and again, to just the f-numbers in its range
     }
   }
 }
+
+test "an f-number that a typed-in opening gives is never out of reach" (
+  rows: [(i8, u8, u8, u8); 5],
+  size: u8,
+) {
+  design = samples.wild(rows)
+  stop = paraxial.focus(design)?.stop else return
+  var typed = design.surfaces
+  typed[stop] = Surface { ..typed[stop], opening: max(0.001, F64(size) / 13.0) }
+
+  // With the wider of these openings, another surface has become the stop.
+  f_number = f_number_of(Design { surfaces: typed })
+  expect f_number_of(set_f_number(design, f_number).design).is_near(f_number, f_number * 1e-9)
+}
