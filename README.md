@@ -207,13 +207,14 @@ The proofs cover every call that returns. They don't rule out a panic, or say ho
 
 Proved of calls:
 - A `focus` or a `blur` is about the design that its handle names, and a blur uses the number of
-  rays, the angles and the `aim` that were asked for. The answer to any call has that call's `id`.
+  rays, the angles and the `aim` that were asked for.
+- The answer to a call that succeeds has that call's `id`.
 - A `set_f_number` that succeeds gives a new handle, to the design that was named with only its stop's
   opening changed. That surface is still the stop, and the reply has its number and its opening.
 - A `study` starts one study, of that design, with the seed, beam, goal, trials and reports that were
   asked for, and with each surface's own tolerances.
 - A study only starts if at least 40 rays get through the design at every angle, as a `blur` counts
-  them. It's never refused as `too_few_rays` when they do, nor as `no_focus` when they don't.
+  them. It's only refused as `too_few_rays` if fewer do, and that comes before `no_focus`.
 - Once it has been read, a call is only refused for the reason that its code gives, and then it
   changes nothing. That leaves out `server_full`, since a proof can't see the server's memory. Of
   `out_of_reach`, it's only proved that the design isn't afocal, and that nothing changes.
@@ -235,15 +236,20 @@ it takes:
 Proved of studies:
 - Each error of an imagined lens is within its own surface's tolerance, and is made in that surface.
 - A trial passes exactly when its lens keeps enough light at every angle, and has a best focus with
-  no more than the blur allowed. It's too dark exactly when it lacks that light. That's the light
-  that its rays show, by count or, with `aim`, by area. How near that is to the true light is only
-  tested.
+  no more than the blur allowed. It's too dark exactly when it lacks that light, or fewer than three
+  rays arrive at some angle. The light is what its rays show: their count or, with `aim`, their area,
+  less any discount for a lens that can't be aimed at.
 - A report's counts are those of the trials so far. They depend only on the design, the seed and the
   study's settings, and not on batches or other calls.
-- A connection's studies take turns in order. Each turn hands back the same study, further on,
-  whatever calls were answered meanwhile, and passes over no ranking or report that is due.
+- A connection's studies take turns in order. Each turn moves its study on, whatever calls are
+  answered meanwhile, and skips no ranking or report that is due.
 - A ranking lists every surface once: those that ruin the lens first, then by `blur_growth`, with ties
   in the design's order. Each entry comes from trying its own surface's errors alone, at both ends.
+
+It isn't proved that a lens's rays show its true light and blur, so a trial or a ranking can still
+misjudge it. Without `aim`, the count can be off by 10% or more at a steep angle, however many rays
+you launch, if the first surface is tilted, or is nearly a hemisphere and has a curvature error. Good
+lenses can then fail, and dark ones pass. Set `aim` for those.
 
 Only tested:
 - The path of a ray and the focal length. They're compared with the lensmaker's equation, Gauss's
