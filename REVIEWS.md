@@ -1,5 +1,61 @@
 # Reviews
 
+## 2027-01-09, at dfa1b3b
+One bug, in rankings. Two gaps are for the owner to decide, and the first gives a wrong pass count
+for an ordinary lens. Surfaces are written as (curvature, gap, opening, index). Each study below has
+seed 1 and 1000 trials, and unless it says otherwise, the default 256 rays and no `aim`.
+
+### Bug: a ranking puts a surface whose error is harmless first
+- **Input.** Put a flat filter in front of README.md's singlet: (0, 2, 24, 1.5), (0, 3, 24, 1),
+  (0.02, 3, 10, 1.5), (0, 98, 11, 1). Study it with `angles` `[0,10]`, `max_blur` 0.082 and
+  `tolerances` `[{},{"gap":0.5},{"tilt":0.03},{"tilt":0.03}]`.
+- **Right answer.** Surface 3 comes first, with a `blur_growth` of 0.00028, then surface 2 with
+  0.00006, and then the filter's two with none. The light is parallel there, and the filter is far
+  wider than it needs, so its distance from the lens can't matter. A separately written tracer gives
+  a blur of 0.081503 at gaps of 2.5, 3 and 3.5. With `aim`, the server puts 3 and 2 first too.
+- **What it did.** It put surface 1 first, with a `blur_growth` of 0.0021 and `gap` as its
+  `worst_flaw`. That's over seven times the growth of the surface that really needs care. With the
+  filter's gap as the only tolerance, it also fails 77 lenses as too blurred, though each is as sharp
+  as the design, which passes.
+
+This breaks rule 9 of NOTES.md, which only lets close surfaces swap. It isn't confined to the limit of
+40 arrivals: with a filter 14 wide, 130 arrive, and surface 1 is still first, with 0.00091. With 1000
+rays, both lenses get the right first surface. Rule 13 keeps the numbers of calls without `aim` as
+they were, so it may stand in the way of a fix.
+
+### For the owner to decide
+1. **The default rays can misjudge a camera lens's blur by 13%, and its pass count several times
+   over.** README.md says that a trial can misjudge a lens, so this isn't listed as a bug. But it only
+   warns of wrong light, and doesn't say how many rays a blur needs. Is a warning enough, or should a
+   study need more than 40 arrivals, or say how sure it is? Both cases use TICKET.md's double Gauss,
+   the tolerances of its case 3, and `angles` `[14]`.
+   - *Blurred lenses pass.* At f/2.8, 89 rays arrive, and the blur is given as 0.00804. It's really
+     0.00929. With `max_blur` 0.009, 578 pass, against 166 with `aim` and 10,000 rays. With no
+     tolerances, all 1000 pass, and none should.
+   - *Good lenses fail.* At f/2.5, 102 arrive, and the blur is given as 0.0168. It's really 0.0153.
+     With `max_blur` 0.016, 194 pass, against 544.
+   - `aim` helps, but with 256 rays those counts are still 205 and 644.
+2. **Other callers' largest studies slow a small one far beyond its share.** A study of the tests'
+   triplet takes 0.03 s alone, on 4 cores. It took 10 s while 16 connections studied 64 surfaces with
+   80,000 rays, and 64 s with 64 of them. Beside 16 studies of the double Gauss, it took 0.2 s. Quick
+   calls stayed quick, and only they are promised. Does that need a limit?
+
+### What was tried, on the built server
+The last review checked blurs and `set_f_number`, so this one looked at what studies say, and at how
+connections end.
+- The rankings of about 440 studies of singlets, achromats, triplets and double Gausses, against a
+  separately written tracer that integrates over the light. With `aim`, the first surface was always
+  the worst or within about 2% of it. Without it, at 256 rays, 5 of 392 led with a surface that has
+  under half the worst one's growth.
+- Six studies of 4000 rays, with errors of every kind and tilts up to 5 degrees, against 2000 lenses
+  each that were drawn and traced separately. The counts agreed, within chance.
+- Seeds at both ends of their range, reports at odd intervals, a 17th study, canceling twice, 3000
+  calls sent during a study, CRLF, a blank line, a cut-off last line, and a reader that waits 10 s.
+- A connection with 256 of the largest designs and 16 of the largest studies, which took 26 MB. A
+  study stopped using the processor after its client closed or reset the connection.
+- A blur took about 0.1 s at most while 64 or 300 connections ran the largest studies. A shutdown
+  with 16 of them took 0.02 s, and told each. With 300, it ran into its limit of 4 s.
+
 ## 2027-01-08, at 4aa353a
 No bug found. Two gaps are for the owner to decide, and the first can give a wrong pass count.
 
