@@ -1,0 +1,62 @@
+#!/usr/bin/env python3
+"""Whole studies pass the lenses that should pass, and fail the rest. The numbers are the owner's."""
+import os
+import sys
+
+sys.path.insert(0, os.path.join(os.path.dirname(os.path.abspath(__file__)), "support"))
+from client import DOUBLE_GAUSS, SHOP, Client, server, study
+
+FEW_UNAIMED = {"aim": False, "rays": 256}
+
+
+def studied(client, design, **settings):
+    """Returns the ranking and the last report."""
+    started = client.ask("study", **study(design=design, trials=1000, **settings))
+    assert started["type"] == "started", started
+    ranking = client.receive()["surfaces"]
+    return ranking, next(reply for reply in iter(client.receive, None) if reply["type"] == "finished")
+
+
+def is_near(found, wanted, percent):
+    return abs(found - wanted) <= wanted * percent / 100
+
+
+def double_gauss_at(client, f_number):
+    design = client.create(DOUBLE_GAUSS[:5] + [(0, 12.42813, 20, 1)] + DOUBLE_GAUSS[6:])["design"]
+    return client.ask("set_f_number", design=design, f_number=f_number)["design"]
+
+
+def check_blurred_lenses_fail(client):
+    design = double_gauss_at(client, 2.8)
+    blur = client.ask("blur", design=design, angles=[14])
+    assert is_near(blur["at_best_focus"]["blur"], 0.00929, 0.5) and blur["rays"]["launched"] == 2000, blur
+
+    _, finished = studied(client, design, angles=[14], max_blur=0.009, tolerances=SHOP)
+    assert 156 <= finished["passed"] <= 176, finished
+    _, finished = studied(client, design, angles=[14], max_blur=0.009, tolerances=[{}])
+    assert finished["passed"] == 0, finished
+
+    blur = client.ask("blur", design=design, angles=[14], **FEW_UNAIMED)
+    assert blur["arrived_by_angle"] == [89] and round(blur["at_best_focus"]["blur"], 6) == 0.008039, blur
+
+
+def check_sharp_lenses_pass(client):
+    design = double_gauss_at(client, 2.5)
+    blur = client.ask("blur", design=design, angles=[14])
+    assert is_near(blur["at_best_focus"]["blur"], 0.01527, 0.5), blur
+    _, finished = studied(client, design, angles=[14], max_blur=0.016, tolerances=SHOP)
+    assert 534 <= finished["passed"] <= 554, finished
+
+    design = client.ask("set_f_number", design=design, f_number=11)["design"]
+    settings = dict(angles=[0, 10, 14], max_blur=0.0046, tolerances=SHOP)
+    _, finished = studied(client, design, **settings)
+    assert 975 <= finished["passed"] <= 985 and finished["too_dark"] == 0, finished
+    refusal = client.ask("study", **study(design=design, trials=1000, **settings, **FEW_UNAIMED))
+    assert refusal.get("code") == "too_few_rays", refusal
+
+
+with server():
+    client = Client()
+    check_blurred_lenses_fail(client)
+    check_sharp_lenses_pass(client)
+    client.close()
