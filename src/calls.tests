@@ -1,3 +1,4 @@
+import json
 import ./samples
 
 fn run_line(edit session: Session, line: Str) -> List<Text> {
@@ -68,4 +69,24 @@ test "a blur has the defaults that README.md gives" {
   spelled_out =
     run_line(edit session, `{"id":6,"call":"blur","design":1,"rays":256,"angles":[0],"aim":false}`)
   expect run_line(edit session, `{"id":6,"call":"blur","design":1}`) == spelled_out
+}
+
+// Measures one angle with a square grid of 125,000 rays across the whole first surface.
+fn expect_true_blur_by_default(design: Design, degrees: F64) {
+  fine = Beam { ..Beam.new(design, 3, [degrees]), points: samples.grid(400) }
+  wanted = spot.measure(design, fine).at_best_focus?.blur else panic("there is no focus")
+
+  var session = Session.new()
+  _ = session.create(design)
+  asked = `"design":1,"angles":[` + "{degrees}]"
+  blur = run_line(edit session, `{"id":5,"call":"blur",` + asked + "}")
+  expect json.parse(blur[0]).at("at_best_focus").at("blur").float().is_near(wanted, wanted / 100.0)
+  started = run_line(edit session, `{"id":6,"call":"study",` + "{asked},{fewest_settings}}")
+  expect json.parse(started[0]).at("nominal_blur").float().is_near(wanted, wanted / 100.0)
+}
+
+test "by default, a camera lens's blur is right to 1%" (iris: u8, slant: i8) {
+  (closing, degrees) = (F64(iris) / 255.0, 20.0 * F64(slant) / 128.0)
+  expect_true_blur_by_default(samples.double_gauss(26.0 - 12.0 * closing), degrees)
+  expect_true_blur_by_default(samples.stopped_down(8.0 - 3.0 * closing), degrees)
 }
