@@ -22,12 +22,13 @@
 11. Aiming changes where my rays are spent, and never what is measured. An aimed `blur` gives the
     light and the blur that the wide beam would with unlimited rays, apart from sampling.
 12. A lens that has lost more light than I allow never passes because its beam was aimed.
-13. A call without `aim` gives the numbers that it gave before there was aiming.
+13. A `blur` that gives both `rays` and `aim` keeps the numbers that it has always had.
 14. A lens never gets more rays than I asked for, even if it can't be aimed at. Rays that only find
     the aim aren't counted.
 15. When `set_f_number` succeeds, `focus` gives the f-number that I asked for, to one part in a
     billion. I never get a slower lens without being told.
 16. `set_f_number` alters one opening, and never a curvature, a gap or an index.
+17. A call that leaves out `rays` or `aim` answers exactly as if I had given 2000 or true.
 
 ## Other rules that a user would notice
 - A ray is blocked if it misses a surface, meets it outside its opening or on the far half of its

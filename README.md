@@ -36,8 +36,8 @@ the study, which carries on.
     {"type":"started","id":4,"study":1,"nominal_blur":0.00243}
     {"type":"released","id":5,"design":1}
     {"type":"ranking","id":4,"surfaces":[{"surface":0,…,"worst_flaw":"curvature"},…]}
-    {"type":"progress","id":4,"tried":500,"passed":452,…,"share_passed":0.904,…}
-    {"type":"finished","id":4,"tried":1000,"passed":914,…,"share_passed":0.914,…}
+    {"type":"progress","id":4,"tried":500,"passed":453,…,"share_passed":0.906,…}
+    {"type":"finished","id":4,"tried":1000,"passed":917,…,"share_passed":0.917,…}
 
 ## The protocol
 Each call and each reply is one line of JSON, and a call can have 64 KiB. A call's `id` is any
@@ -105,10 +105,11 @@ The call is refused for the first of these, and then changes nothing:
 
 ### Blur
 For each of 1 to 8 `angles` from the axis (-89 to 89, by default `[0]`), a parallel beam of `rays`
-rays (3 to 10,000, by default 256) covers the first surface evenly. That's the *wide beam*. The
-reply has:
+rays (3 to 10,000, by default 2000) is traced. With `aim` false, it covers the first surface evenly.
+That's the *wide beam*. With `aim` true, which is the default, it covers just the part of that which
+passes the stop. The reply has:
 - `rays`: how many were `launched`, and how many `arrived`, were `blocked` or were `reflected`.
-- `arrived_by_angle`. If an iris lets few through, aim the beam, or launch more.
+- `arrived_by_angle`. If few arrive, launch more, and leave `aim` true.
 - `light_by_angle`: the area of the incoming light that arrives, in square millimeters, measured
   square to the beam. It's 0 where nothing arrives.
 - `at_sensor` and `at_best_focus`, each with the sensor's `distance` from the last surface, the
@@ -119,14 +120,31 @@ reply has:
 Both spots are null if fewer than three rays arrive at some angle. `at_best_focus` is also null if the
 rays don't converge behind the lens.
 
+### How far off a blur can be
+A blur is measured from a sample of the light, and no number of rays is always enough. By default, a
+camera lens's blur is usually right to about 0.1%, and can be off by about 1%. It's worse where few
+rays arrive, as in a corner that the lens's rims almost cut off. These are roughly the worst errors
+in 5,000 settings of a double Gauss, a triplet and a fisheye, against a far finer trace:
+
+| Arrivals at an angle | By default | With `aim` false and 256 rays |
+|-|-|-|
+| 300 or more | 1% | |
+| 100 to 300 | 2% | 15% |
+| 40 to 100 | 4% | 20% |
+| under 40, where a study is refused | 35% | 75% |
+
+They aren't guarantees, and a strongly aberrated lens may do worse. A small error in the blur can
+also move a pass count a long way, if many lenses are close to `max_blur`. **To check an answer, ask
+again with more `rays`,** such as 10,000. If it moves by more than you can accept, don't rely on it.
+
 ### Aiming
-Set `aim` to true in a `blur` or a `study` when the stop blocks much of the wide beam, as it does in
-a lens that is stopped down, a fisheye or a pinhole. It's false by default. This is a singlet with
-an iris at f/44:
+A `blur` or a `study` aims its rays unless you set `aim` to false. That matters most when the stop
+blocks much of the wide beam, as it does in a lens that is stopped down, a fisheye or a pinhole. This
+is a singlet with an iris at f/44:
 
     {"id":1,"call":"create","surfaces":[{"curvature":0.02,"gap":3,"opening":20,"index":1.5},{"curvature":0,"gap":10,"opening":20,"index":1},{"curvature":0,"gap":88,"opening":2,"index":1}]}
-    {"id":2,"call":"blur","design":1,"angles":[0,10]}
-    {"id":3,"call":"blur","design":1,"angles":[0,10],"aim":true}
+    {"id":2,"call":"blur","design":1,"angles":[0,10],"rays":256,"aim":false}
+    {"id":3,"call":"blur","design":1,"angles":[0,10],"rays":256}
 
     {"type":"blur","id":2,…,"arrived_by_angle":[3,4],"light_by_angle":[3.68,4.83],…}
     {"type":"blur","id":3,…,"arrived_by_angle":[256,256],"light_by_angle":[4.06,4.04],…}
@@ -134,7 +152,7 @@ an iris at f/44:
 Each angle's `rays` are then spread evenly over just the incoming light that passes the stop, which
 is found by tracing real rays. Those that only find the aim aren't counted. Surfaces behind the stop
 may still block or reflect the rest, so a corner that they cut off may need more `rays`. The light,
-the blurs and the angles' weights mean what they do without `aim`, and are only sampled better.
+the blurs and the angles' weights mean what they do with `aim` false, and are only sampled better.
 
 Finding the aim takes as long as 1,000 to 3,000 rays at each angle, or more in a fisheye. It gains
 nothing if most of the wide beam arrives already. An angle uses the wide beam, with no error, if one
@@ -173,8 +191,8 @@ Light is measured by counting rays, so a study needs at least 40 to arrive at ev
 the design with no errors. These are the counts that `blur` gives in `arrived_by_angle`, for the
 same `rays`, `angles` and `aim`. With fewer, it's refused as `too_few_rays`, even if
 `min_light_percent` is 0 or the design has no focus. The message gives the first angle with the
-fewest arrivals, and how many it had. Set `aim` or raise `rays`, and ask again. An imagined lens may
-pass with fewer than 40.
+fewest arrivals, and how many it had. Raise `rays`, or set `aim` if it was false, and ask again. An
+imagined lens may pass with fewer than 40.
 
 Without `aim`, a lens's count of arrivals is compared with the design's. With it, the same seed
 imagines the same lenses, each is aimed at as it was made, and its light is compared, as an area,
@@ -264,7 +282,9 @@ Only tested:
 - That an aim covers all the light evenly, that its area and weight are right, and that most of its
   rays arrive. It's compared with exact shapes, and with fine grids in camera lenses and random
   ones.
-- That calls without `aim` give the numbers that they did before there was aiming.
+- That a `blur` with `aim` false gives the numbers that it did before there was aiming.
+- That a camera lens's blur is right to 1% by default, out to 20 degrees. It's compared with a fine
+  grid.
 - That moving a stop, without `aim`, lets the same number of rays through, even if it isn't the
   smallest opening or lies beyond a focus. That's tested along the axis, in lenses with little
   aberration.

@@ -22,14 +22,14 @@ test "each setting on a study's line reaches the study" {
     `"seed":`
       + "{seed}"
       + `,"trials":50,"report_every":7,"rays":49,"angles":[2,-1],"max_blur":0.25,`
-      + `"aim":true,"min_light_percent":33,"tolerances":`
+      + `"aim":false,"min_light_percent":33,"tolerances":`
       + `[{"curvature":0.001,"gap":0.2,"index":0.03},{"decenter":0.4,"tilt":5}]`
   )
 
   study = session.jobs[1].study
   expect study.trials == 50 and study.report_every == 7 and study.plan.seed == seed
   expect study.plan.design == samples.singlet()
-  expect study.plan.beam == Beam.new(samples.singlet(), 49, [2.0, -1.0], is_aimed: true)
+  expect study.plan.beam == Beam.new(samples.singlet(), 49, [2.0, -1.0], is_aimed: false)
   expect study.plan.goal == Goal { max_blur: 0.25, min_light_percent: 33 }
   expect study.plan.tolerances == [
     Tolerances { curvature: 0.001, gap: 0.2, index: 0.03 },
@@ -41,7 +41,7 @@ test "a study has the defaults that README.md gives" {
   session = studying(fewest_settings)
   study = session.jobs[1].study
   expect study.report_every == 3 and study.plan.goal.min_light_percent == 90
-  expect study.plan.beam == Beam.new(samples.singlet(), 256, [0.0])
+  expect study.plan.beam == Beam.new(samples.singlet(), 2000, [0.0], is_aimed: true)
   expect study.plan.tolerances
     == List.filled(2, Tolerances { curvature: 0.0, gap: 2.0, index: 0.0, decenter: 0.0, tilt: 0.0 })
 }
@@ -67,8 +67,22 @@ test "a study that is canceled before its first trial has no share that passed" 
 test "a blur has the defaults that README.md gives" {
   var session = studying(fewest_settings)
   spelled_out =
-    run_line(edit session, `{"id":6,"call":"blur","design":1,"rays":256,"angles":[0],"aim":false}`)
+    run_line(edit session, `{"id":6,"call":"blur","design":1,"rays":2000,"angles":[0],"aim":true}`)
   expect run_line(edit session, `{"id":6,"call":"blur","design":1}`) == spelled_out
+}
+
+test "rays and aim each have their default, whatever the other is" {
+  (given, rest) = each(
+    (`,"rays":300`, `,"aim":true`),
+    (`,"aim":false`, `,"rays":2000`),
+    (`,"aim":true`, `,"rays":2000`),
+  )
+  expect studying(fewest_settings + given).jobs[1].study.plan.beam
+    == studying(fewest_settings + given + rest).jobs[1].study.plan.beam
+
+  var session = studying(fewest_settings)
+  blur = `{"id":6,"call":"blur","design":1` + given
+  expect run_line(edit session, blur + "}") == run_line(edit session, blur + rest + "}")
 }
 
 // Measures one angle with a square grid of 125,000 rays across the whole first surface.

@@ -61,8 +61,8 @@ test "blur counts the rays, and measures at the sensor and at the best focus" wi
   with_server(() => {
     _ = ask("a", create([front, back]))
     reply = json.parse(ask("a", `{"id":3,"call":"blur","design":1}`))
-    expect reply.at("rays").at("launched").int() == 256
-    expect reply.at("rays").at("arrived").int() == 256
+    expect reply.at("rays").at("launched").int() == 2000
+    expect reply.at("rays").at("arrived").int() == 2000
     expect reply.at("at_sensor").at("distance").float() == 98.0
     expect reply.at("at_best_focus").at("distance").float().is_near(97.8, 0.05)
     expect reply.at("at_best_focus").at("blur").float().is_near(0.0024, 0.0001)
@@ -72,7 +72,7 @@ test "blur counts the rays, and measures at the sensor and at the best focus" wi
 test "blur is null if the rays are blocked" with scenarios {
   with_server(() => {
     _ = ask("a", create([front, back.replace("10", "0.01")]))
-    expect ask("a", `{"id":3,"call":"blur","design":1,"rays":10,"angles":[0,1]}`)
+    expect ask("a", `{"id":3,"call":"blur","design":1,"rays":10,"angles":[0,1],"aim":false}`)
       == `{"type":"blur","id":3,"rays":{"launched":20,"arrived":0,"blocked":20,"reflected":0},`
         + `"arrived_by_angle":[0,0],"light_by_angle":[0,0],"at_sensor":null,"at_best_focus":null}`
   })
@@ -82,10 +82,10 @@ test "an aimed blur finds the light of a pinhole that the wide beam misses" with
   with_server(() => {
     rows = [(50.0, 3.0, 20.0, 1.5), (0.0, 10.0, 20.0, 1.0), (0.0, 88.0, 0.001, 1.0)]
     _ = ask("a", create_design(samples.from_radii(rows)))
-    expect ask("a", `{"id":3,"call":"blur","design":1,"rays":10000}`)
+    expect ask("a", `{"id":3,"call":"blur","design":1,"rays":10000,"aim":false}`)
       .contains(`"arrived_by_angle":[0],"light_by_angle":[0]`)
 
-    aimed = json.parse(ask("a", `{"id":3,"call":"blur","design":1,"aim":true}`))
+    aimed = json.parse(ask("a", `{"id":3,"call":"blur","design":1,"rays":256,"aim":true}`))
     expect aimed.at("rays").at("launched").int() == 256
       and aimed.at("rays").at("arrived").int() >= 205
     expect aimed.at("light_by_angle").items().list()[0].float().is_near(1.014e-6, 2e-8)
@@ -235,7 +235,7 @@ test "a ranking has the fields that README.md gives" with scenarios {
 
 test "releasing a design and creating another doesn't disturb its study" with scenarios {
   with_server(() => {
-    ours = study(5, 20, each("", `,"aim":true`))
+    ours = study(5, 20, each(`,"aim":false`, `,"aim":true`))
     _ = ask("alone", create([front, back]))
     alone = send("alone", [ours])
 
@@ -315,7 +315,7 @@ fn too_few_rays(angle: F64, arrived: Int, is_aimed: Bool = false) -> Text {
 
 test "a study is refused if a small iris leaves it a handful of rays" with scenarios {
   with_server(() => {
-    line = brief_study(`"angles":[0,10,14]`)
+    line = brief_study(`"angles":[0,10,14],"rays":256,"aim":false`)
     expect send("f/11", [create_design(samples.double_gauss(5.4)), line])[1..]
       == [too_few_rays(14.0, 4)]
     expect send("f/22", [create_design(samples.double_gauss(2.7)), line])[1..]
@@ -345,12 +345,12 @@ test "39 arrivals are too few and 40 will do, and a refusal uses no study number
     rows = [(50.0, 3.0, 20.0, 1.5), (0.0, 10.0, 20.0, 1.0), (0.0, 88.0, 2.5, 1.0)]
     _ = ask("a", create_design(samples.from_radii(rows)))
     for (rays, arrived) in [(1955, "[39,41]"), (1960, "[40,41]")] {
-      blur = `{"id":3,"call":"blur","design":1,"angles":[0,10],"rays":` + "{rays}}"
+      blur = `{"id":3,"call":"blur","design":1,"angles":[0,10],"aim":false,"rays":` + "{rays}}"
       expect ask("a", blur).contains(`"arrived_by_angle":` + arrived)
     }
 
-    expect ask("a", brief_study(`"angles":[0,10],"rays":1955`)) == too_few_rays(0.0, 39)
-    lines = send("a", [brief_study(`"angles":[0,10],"rays":1960`)])
+    expect ask("a", brief_study(`"angles":[0,10],"aim":false,"rays":1955`)) == too_few_rays(0.0, 39)
+    lines = send("a", [brief_study(`"angles":[0,10],"aim":false,"rays":1960`)])
     expect lines.map(kind) == ["started", "ranking", "finished"] and number(lines[0], "study") == 1
   })
 }
@@ -358,11 +358,13 @@ test "39 arrivals are too few and 40 will do, and a refusal uses no study number
 test "39 rays are too few even if all arrive, or no light is asked for" with scenarios {
   with_server(() => {
     _ = ask("a", create([front, back.replace("10", "11")]))
-    expect ask("a", brief_study(`"rays":39`)) == too_few_rays(0.0, 39)
-    expect ask("a", brief_study(`"rays":39,"min_light_percent":0`)) == too_few_rays(0.0, 39)
+    expect ask("a", brief_study(`"rays":39`)) == too_few_rays(0.0, 39, is_aimed: true)
+    expect ask("a", brief_study(`"rays":39,"min_light_percent":0,"aim":false`))
+      == too_few_rays(0.0, 39)
 
     // A tie goes to the first angle listed, and a bad call is told so first.
-    expect ask("a", brief_study(`"rays":39,"angles":[-1.5,0,1]`)) == too_few_rays(-1.5, 39)
+    expect ask("a", brief_study(`"rays":39,"angles":[-1.5,0,1],"aim":false`))
+      == too_few_rays(-1.5, 39)
     expect ask("a", brief_study(`"rays":39`).replace(`[{}]`, `[{},{},{}]`))
       .contains(`"code":"bad_call"`)
   })
@@ -372,7 +374,7 @@ test "a design is only said to have no focus if enough rays get through" with sc
   with_server(() => {
     _ = ask("a", create([front.replace("0.02", "-0.02"), back.replace("10", "11")]))
     expect ask("a", brief_study(`"rays":256`)).contains(`"code":"no_focus"`)
-    expect ask("a", brief_study(`"rays":39`)) == too_few_rays(0.0, 39)
+    expect ask("a", brief_study(`"rays":39`)) == too_few_rays(0.0, 39, is_aimed: true)
   })
 }
 
@@ -534,7 +536,7 @@ fn Action.line(self, id: Int) -> Text {
     :focus(handle) => "'focus','design':{handle}"
     :set_f_number(handle, click) =>
       "'set_f_number','design':{handle},'f_number':{f_number_at(click)}"
-    :blur(handle) => "'blur','design':{handle},'rays':5,'angles':[1,0]"
+    :blur(handle) => "'blur','design':{handle},'rays':5,'angles':[1,0],'aim':false"
     :study(order) =>
       "'study','design':{order.handle},'seed':{order.seed},'trials':{2 * order.trials},"
         + "'report_every':{order.report_every},'rays':40,'aim':{order.is_aimed},'max_blur':0.003,"

@@ -11,7 +11,8 @@ import ./survey { Sensitivity }
 import ./tolerance { Tolerances }
 import ./trial { BlurLimit, Percent }
 
-const default_rays = 256
+const default_rays = 2000
+const default_aim = true
 
 pub type Call =
   | create(Design)
@@ -32,7 +33,7 @@ pub data BlurCall {
   design: Int,
   rays: RaysPerAngle = default_rays,
   angles: FieldAngles = [0.0],
-  aim: Bool = false,
+  aim: Bool = default_aim,
 }
 
 pub data StudyCall {
@@ -45,7 +46,7 @@ pub data StudyCall {
   report_every: TrialCount?,
   rays: RaysPerAngle = default_rays,
   angles: FieldAngles = [0.0],
-  aim: Bool = false,
+  aim: Bool = default_aim,
 }
 
 pub type Reply =

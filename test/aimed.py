@@ -1,5 +1,5 @@
 #!/usr/bin/env python3
-"""Whole aimed studies give the owner's counts in little time, and unaimed calls haven't changed."""
+"""Whole aimed studies give the owner's counts in little time, and unaimed blurs haven't changed."""
 import os
 import sys
 import time
@@ -44,31 +44,31 @@ def cpu_time(process):
 def check_double_gauss(process):
     settings = dict(angles=[0, 10, 14], max_blur=0.0046, tolerances=SHOP)
     start = cpu_time(process)
-    ruinous, finished = studied(DOUBLE_GAUSS, aim=True, **settings)
+    ruinous, finished = studied(DOUBLE_GAUSS, aim=True, rays=256, **settings)
     aimed = cpu_time(process) - start
     assert not ruinous and 965 <= finished["passed"] <= 995 and finished["too_dark"] == 0, finished
     assert finished["rays"]["launched"] == 768_000, finished
 
     start = cpu_time(process)
-    studied(DOUBLE_GAUSS, rays=10_000, **settings)
+    studied(DOUBLE_GAUSS, aim=False, rays=10_000, **settings)
     wide = cpu_time(process) - start
     assert aimed < wide / 3, (aimed, wide)
 
 
 def check_fisheye():
-    _, finished = studied(FISHEYE, aim=True, angles=[0, 40, 80], max_blur=1, tolerances=SHOP)
+    _, finished = studied(FISHEYE, aim=True, rays=256, angles=[0, 40, 80], max_blur=1, tolerances=SHOP)
     assert finished["passed"] == 1000, finished
 
 
 def check_narrowing():
     settings = dict(max_blur=1, tolerances=[{"curvature": 0.001}, {}, {}])
-    _, finished = studied(NARROWING, rays=10_000, **settings)
+    _, finished = studied(NARROWING, aim=False, rays=10_000, **settings)
     assert (finished["passed"], finished["too_dark"]) == (632, 368), finished
 
-    ruinous, finished = studied(NARROWING, aim=True, **settings)
+    ruinous, finished = studied(NARROWING, aim=True, rays=256, **settings)
     assert ruinous == [0] and 345 <= finished["too_dark"] <= 390 and finished["too_blurred"] == 0, finished
 
-    _, finished = studied(NARROWING, aim=True, max_blur=1, tolerances=[{}], min_light_percent=100)
+    _, finished = studied(NARROWING, aim=True, rays=256, max_blur=1, tolerances=[{}], min_light_percent=100)
     assert finished["passed"] == 1000, finished
 
 
@@ -76,7 +76,7 @@ def check_unaimed_blur():
     """These numbers are from the last build that had no aiming."""
     client = Client()
     client.create(FISHEYE)
-    reply = client.ask("blur", design=1, rays=10_000, angles=[0, 40, 80])
+    reply = client.ask("blur", design=1, aim=False, rays=10_000, angles=[0, 40, 80])
     assert reply["arrived_by_angle"] == [4, 6, 8], reply
     assert reply["at_sensor"]["blur"] == 1.0016535143303509, reply
     assert reply["at_best_focus"]["blur"] == 0.06921722766223458, reply

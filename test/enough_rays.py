@@ -10,10 +10,10 @@ from client import DOUBLE_GAUSS, SHOP, Client, server, study
 def check(rows, too_few, enough, passed, **settings):
     client = Client()
     client.create(rows)
-    refusal = client.ask("study", **study(trials=1000, rays=too_few, **settings))
+    refusal = client.ask("study", **study(trials=1000, aim=False, rays=too_few, **settings))
     assert refusal.get("code") == "too_few_rays", refusal
 
-    started = client.ask("study", **study(trials=1000, rays=enough, **settings))
+    started = client.ask("study", **study(trials=1000, aim=False, rays=enough, **settings))
     assert started.get("study") == 1, started
     ranking = client.receive()
     assert not any(entry["ruins_lens"] for entry in ranking["surfaces"]), ranking

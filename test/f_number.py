@@ -14,7 +14,7 @@ def double_gauss(iris):
 
 def answers(client, design):
     """Returns every reply to a focus, a blur and a study, without the numbers that only name them."""
-    beam = dict(design=design, angles=[0, 10, 14], aim=True)
+    beam = dict(design=design, angles=[0, 10, 14], aim=True, rays=256)
     replies = [client.ask("focus", design=design), client.ask("blur", **beam)]
     replies.append(client.ask("study", **study(trials=1000, max_blur=0.0046, tolerances=SHOP, **beam)))
     assert replies[-1]["type"] == "started", replies

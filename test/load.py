@@ -28,8 +28,8 @@ def studied(other_studies, aim):
     client = Client()
     client.ask("create", surfaces=TRIPLET)
     for seed in range(other_studies):
-        client.send("study", **study(seed=seed, trials=10**7, rays=150 + 200 * seed))
-    ours = client.send("study", **study(trials=1000, aim=aim))
+        client.send("study", **study(seed=seed, trials=10**7, aim=False, rays=150 + 200 * seed))
+    ours = client.send("study", **study(trials=1000, aim=aim, rays=256))
     client.send("release", design=1)
     client.send("create", surfaces=LARGEST_DESIGN)
 
@@ -58,7 +58,7 @@ def check_readme_study():
     tolerances = [{"curvature": 0.001, "tilt": 0.5}]
     client.send("study", **study(seed=7, trials=1000, max_blur=0.003, tolerances=tolerances))
     finished = next(reply for reply in iter(client.receive, None) if reply["type"] == "finished")
-    assert finished["passed"] == 914, finished
+    assert finished["passed"] == 917, finished
     client.close()
 
 
