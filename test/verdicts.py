@@ -55,8 +55,23 @@ def check_sharp_lenses_pass(client):
     assert refusal.get("code") == "too_few_rays", refusal
 
 
+def check_filter(client, opening, **beam):
+    design = client.create([(0, 2, opening, 1.5), (0, 3, opening, 1), (0.02, 3, 10, 1.5), (0, 98, 11, 1)])["design"]
+    settings = dict(angles=[0, 10], max_blur=0.082, **beam)
+    ranking, _ = studied(client, design, tolerances=[{}, {"gap": 0.5}, {"tilt": 0.03}, {"tilt": 0.03}], **settings)
+    assert [entry["surface"] for entry in ranking[:2]] == [3, 2], ranking
+    back, front, *of_filter = [entry["blur_growth"] for entry in ranking]
+    assert is_near(back, 0.00028, 15) and is_near(front, 0.00006, 15) and max(of_filter) < 0.000001, ranking
+
+    _, finished = studied(client, design, tolerances=[{}, {"gap": 0.5}, {}, {}], **settings)
+    assert finished["passed"] == 1000, finished
+
+
 with server():
     client = Client()
     check_blurred_lenses_fail(client)
     check_sharp_lenses_pass(client)
+    for opening in [24, 14]:
+        check_filter(client, opening)
+        check_filter(client, opening, **FEW_UNAIMED)
     client.close()
