@@ -1,6 +1,7 @@
 import ./design { Surface }
 import ./lens { Face }
 import ./samples
+import ./spot { Image }
 import ./tolerance { Errors }
 
 fn counts(design: Design, rays: RaysPerAngle, angles: FieldAngles) -> RayCounts {
@@ -191,4 +192,53 @@ test "a fisheye sees out to 80 degrees, however wide its front opening is" {
 
 test "a face that is turned so far that only a thin crescent is lit gets its light" {
   expect_daylight(14.0 / 640.0, Errors { tilt_y: 8.515625 }, -86.21875)
+}
+
+// The filter is one flat glass or two, and is wide enough for all the light in either place.
+fn expect_harmless_filter(
+  camera: Design,
+  glasses: Size,
+  moves: [i8; 4],
+  angle: FieldAngle,
+  is_aimed: Bool,
+) {
+  depth = 3.0 * F64(2 * glasses) + camera.surfaces[0].opening / 4.0
+  width = camera.surfaces[0].opening + 2.0 * depth * angle.to_radians().tan().abs()
+  glass = samples.from_radii([(0.0, 2.0, width, 1.5), (0.0, 2.0, width, 1.0)]).surfaces
+  design = Design { surfaces: List.filled(glasses, glass).flat_map(one => one) + camera.surfaces }
+
+  var errors = List.filled(design.surfaces.size, Errors {})
+  for i in 0..2 * glasses {
+    errors[i] = Errors { gap: F64(moves[i]) / 128.0, index: F64(moves[3 - i]) / 256.0 }
+  }
+
+  beam = Beam.new(design, 256, [angle], is_aimed)
+  (perfect, moved) = (Lens.new(design), Lens.with_errors(design, errors))
+  (before, after) = (beam.shine_through(perfect), beam.shine_through(moved))
+
+  // An aim is only found to a part in 100,000, so it may gain or lose a ray at an edge.
+  slack = if is_aimed { 0.01 } else { 1e-9 }
+  light = before.bundles[0].light()
+  expect after.bundles[0].light().is_near(light, light * slack)
+
+  blur = Image.of(perfect, before)?.best_spot()?.blur else return
+  is_same_count = after.rays.arrived == before.rays.arrived
+  found = Image.of(moved, after)?.best_spot()?.blur else panic("it has lost its focus")
+  expect found.is_near(blur, blur * if is_same_count { slack / 100.0 } else { slack })
+}
+
+test "no gap, thickness or index of a wide, flat filter changes a lens's light or blur" (
+  moves: [i8; 4],
+  slant: i8,
+) {
+  (camera, field) = each(
+    (samples.from_radii([(50.0, 150.0, 10.0, 1.5)]), 70.0),
+    (
+      samples.from_radii([(0.0, 4.0, 8.0, 1.0), (-40.0, 3.0, 30.0, 1.5), (-15.0, 45.0, 28.0, 1.0)]),
+      45.0,
+    ),
+    (samples.triplet(), 25.0),
+    (samples.double_gauss(20.0), 22.0),
+  )
+  expect_harmless_filter(camera, each(1, 2), moves, field * F64(slant) / 128.0, each(false, true))
 }
