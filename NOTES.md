@@ -16,7 +16,8 @@
 6. My quick calls are answered while studies run.
 7. The focal length and the blur are those that the laws of optics give.
 8. An answer is about the design that I named, and a study has the settings that I gave.
-9. A ranking never puts a surface ahead of one that needs more care.
+9. A ranking never puts a surface ahead of one that needs more care, except where few unaimed rays
+   misorder them, as README.md says.
 10. A study starts only if at least 40 rays get through my design at every angle, and is never
     refused as `too_few_rays` when they do.
 11. Aiming changes where my rays are spent, and never what is measured. An aimed `blur` gives the
@@ -29,6 +30,8 @@
     billion. I never get a slower lens without being told.
 16. `set_f_number` alters one opening, and never a curvature, a gap or an index.
 17. A call that leaves out `rays` or `aim` answers exactly as if I had given 2000 or true.
+18. Moving a wide, flat filter along the axis, in front of a lens, adds no blur and loses no light,
+    at any angle, even with few unaimed rays.
 
 ## Other rules that a user would notice
 - A ray is blocked if it misses a surface, meets it outside its opening or on the far half of its
@@ -43,6 +46,8 @@
   aimed study compares areas, so it counts that.
 - Without `aim`, moving a stop lets the same number of rays through, while it stays inside the beam.
   The rays follow it paraxially, so strong aberration can still gain or lose one at its edge.
+- A filter is any run of surfaces with a curvature of exactly 0 that comes before the first curved
+  one and the stop. Unaimed rays don't allow for any other gap.
 - An imagined lens is aimed at through the surface that is its design's stop, even if its errors
   make another opening the narrowest.
 - An aimed light is up to about 0.1% over, and varies by about a part in 100,000 with where the lens

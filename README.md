@@ -210,6 +210,14 @@ squares of the blur that a surface's errors add, and `worst_flaw` names the wors
 takes as long as 14 trials for each surface. That's milliseconds for a triplet, and about two
 minutes for the largest design and beam. With `aim`, it can be ten times that if no aim is found.
 
+**Few unaimed rays can misorder a ranking.** With `aim` false, an error slides the rays across the
+lens's openings, and the luck of which ones arrive is taken for a change of blur. At 256 rays, a
+surface can come first with under half the worst one's growth. Leave `aim` true, or check with more
+`rays`. A wide, flat filter in front of the lens is spared that: the rays allow for its gaps and its
+index, so those add no blur and lose no light. With `aim`, they're as harmless but for the aim's own
+error. That's about a millionth of the blur in a camera lens, but beyond 70 degrees it can be 0.2%,
+and rarely the move makes the aim fail.
+
 A client that closes its sending side still gets its studies' results, along with a
 `{"type":"working"}` about once a second.
 
@@ -288,6 +296,8 @@ Only tested:
 - That moving a stop, without `aim`, lets the same number of rays through, even if it isn't the
   smallest opening or lies beyond a focus. That's tested along the axis, in lenses with little
   aberration.
+- That moving a wide, flat filter in front of a lens changes neither its light nor its blur. That's
+  tested out to 70 degrees, with and without aiming.
 - That a trial draws its errors from the whole seed and its own number, evenly and independently.
 - Reading calls, with their defaults, and writing and sending replies. That includes `share_passed`,
   and the `id` on an error or on a study's later replies. The whole server is compared with a plain

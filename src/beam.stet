@@ -3,7 +3,7 @@ import math { pi }
 import ./aim
 import ./approach { Approach }
 import ./design { Design }
-import ./lens { Fate, Lens, Ray }
+import ./lens { Face, Fate, Lens, Ray }
 import ./outline { Outline, Rim }
 import ./paraxial { Stop }
 import ./vector { Point, Vector }
@@ -19,6 +19,7 @@ pub data Beam {
   directions: List<Vector>,
   center: Vector,  // of the design's first rim
   stop: Stop,
+  front: List<Face>,  // the design's faces, as far as the first that is curved or is the stop
   is_aimed: Bool,
 }
 
@@ -49,8 +50,10 @@ pub fn Beam.new(
     Vector { x: 0.0, y: degrees.to_radians().sin(), z: degrees.to_radians().cos() }
   })
 
-  center = Rim.of(Lens.new(design).faces[0]).center
-  Beam { points, directions, center, stop: paraxial.stop(design), is_aimed }
+  (faces, stop) = (Lens.new(design).faces, paraxial.stop(design))
+  flats = faces[..stop.surface].find_where(face => face.curvature != 0.0) else stop.surface
+  center = Rim.of(faces[0]).center
+  Beam { points, directions, center, stop, front: faces[..flats + 1], is_aimed }
 }
 
 pub fn Beam.size(self) -> Int { @points.size * @directions.size }
@@ -82,7 +85,7 @@ fn Beam.launch(self, lens: Lens, direction: Vector) -> Launch {
   (pattern, coverage) = if @is_aimed and aim.find(approach) is some(fan) {
     (fan.spread(@points.size), fan.share())
   } else {
-    (@wide_pattern(lens, outline), 1.0)
+    (@wide_pattern(lens, outline, direction), 1.0)
   }
 
   Launch {
@@ -93,21 +96,40 @@ fn Beam.launch(self, lens: Lens, direction: Vector) -> Launch {
 }
 
 // Returns points that cover the whole outline.
-fn Beam.wide_pattern(self, lens: Lens, outline: Outline) -> List<Point> {
+fn Beam.wide_pattern(self, lens: Lens, outline: Outline, direction: Vector) -> List<Point> {
   claim result.size == @points.size
 
   Outline { center, wide, tall } = outline
 
   // The pattern moves with the stop, or chance would change how many rays get through a small one.
-  // Those that then lie outside the outline are mirrored into the part that has none.
+  // It also makes up for a filter that has moved, so that the lens behind it gets the same rays.
   stop = lens.faces[@stop.surface].vertex
-  slide = @center.plus(Vector { ..stop, z: 0.0 }.times(1.0 / @stop.scale)).minus(center)
+  drift = rise(@front, direction) - rise(lens.faces[..@front.size], direction)
+  slide = @center
+    .plus(Vector { ..stop, z: 0.0 }.times(1.0 / @stop.scale))
+    .plus(Vector { x: 0.0, y: drift, z: 0.0 })
+    .minus(center)
+
+  // Points that then lie outside the outline are mirrored into the part that has none.
   shift = Point { x: slide.dot(wide) / wide.dot(wide), y: slide.dot(tall) / tall.dot(tall) }
   @points.map(point => {
     moved = Point { x: point.x + shift.x, y: point.y + shift.y }
     is_inside = moved.x * moved.x + moved.y * moved.y < 1.0
     if is_inside { moved } else { Point { x: -point.x, y: -point.y } }
   })
+}
+
+// Returns how far slanted light rises from the first of these faces to the last, taking them as
+// flat and square to the axis. It's NaN if one would reflect it all, and then every point is
+// mirrored.
+fn rise(faces: [Face], direction: Vector) -> F64 {
+  var sine = direction.y, risen = 0.0
+  for i in 1..faces.size {
+    sine *= faces[i - 1].index_ratio
+    risen += (faces[i].vertex.z - faces[i - 1].vertex.z) * sine / (1.0 - sine * sine).sqrt()
+  }
+
+  risen
 }
 
 pub data RayCounts { launched: Int = 0, arrived: Int = 0, blocked: Int = 0, reflected: Int = 0 }
