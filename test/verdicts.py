@@ -7,6 +7,7 @@ sys.path.insert(0, os.path.join(os.path.dirname(os.path.abspath(__file__)), "sup
 from client import DOUBLE_GAUSS, SHOP, Client, server, study
 
 FEW_UNAIMED = {"aim": False, "rays": 256}
+MANY_UNAIMED = {"aim": False, "rays": 10_000}
 
 
 def studied(client, design, **settings):
@@ -67,6 +68,25 @@ def check_filter(client, opening, **beam):
     assert finished["passed"] == 1000, finished
 
 
+def ball(client, opening):
+    return client.create([(0.1, 10, opening, 1.33), (0, 10, 6, 1.33), (-0.1, 10, opening, 1)])["design"]
+
+
+def check_bright_balls_pass(client):
+    for opening in [19.8, 19.6]:
+        settings = dict(angles=[0, 55], max_blur=1, tolerances=[{"curvature": 0.002}])
+        ranking, finished = studied(client, ball(client, opening), **settings, **MANY_UNAIMED)
+        assert finished["passed"] == 1000, finished
+        assert not any(entry["ruins_lens"] for entry in ranking), ranking
+
+
+def check_dark_balls_fail(client):
+    settings = dict(angles=[55], max_blur=10, tolerances=[{"curvature": 0.002, "index": 0.1}, {}, {}])
+    for beam in [MANY_UNAIMED, {}]:
+        _, finished = studied(client, ball(client, 20), **settings, **beam)
+        assert 145 <= finished["too_dark"] <= 190, finished
+
+
 with server():
     client = Client()
     check_blurred_lenses_fail(client)
@@ -74,4 +94,6 @@ with server():
     for opening in [24, 14]:
         check_filter(client, opening)
         check_filter(client, opening, **FEW_UNAIMED)
+    check_bright_balls_pass(client)
+    check_dark_balls_fail(client)
     client.close()
