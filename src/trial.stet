@@ -140,19 +140,16 @@ pub spec fn Plan.finding(self, lens: Lens, light: Light) -> Finding {
   :blur(blur_at(light, lens.last_vertex, distance))
 }
 
+// It's the area that counts, whether or not the beam was aimed.
 spec fn Plan.is_bright(self, light: Light) -> Bool {
   is_measurable(light) and every i, bundle in light.bundles {
-    if @beam.is_aimed {
-      nominal = @nominal_light.get(i) else 0.0
-      100.0 * credited_area(bundle, nominal) >= F64(@goal.min_light_percent) * nominal
-    } else {
-      100 * bundle.rays.arrived >= @goal.min_light_percent * (@nominal_arrivals.get(i) else 0)
-    }
+    nominal = @nominal_light.get(i) else 0.0
+    100.0 * credited_area(bundle, nominal) >= F64(@goal.min_light_percent) * nominal
   }
 }
 
-// The light that a lens is credited with in an aimed study. It's all that arrives, unless the wide
-// beam was used, and the design's light is less than that of 30 of its rays.
+// The light that a lens is credited with. It's all that arrives, unless the wide beam was used, and
+// the design's light is less than that of 30 of its rays.
 spec fn credited_area(bundle: Bundle, nominal: F64) -> F64 {
   (launched, arrived) = (F64(bundle.rays.launched), F64(bundle.rays.arrived))
   if bundle.coverage != 1.0 or not (nominal * launched < 30.0 * bundle.area) {

@@ -184,3 +184,41 @@ test "a few rays of the wide beam will do, if they show plenty of light" {
   expect (plan.inspect(lens, Light { rays, bundles: [wide] }) is :dark)
     == (percent == 90 and arrived < 8)
 }
+
+// Each of these faces sends on all the light that falls on it, and geometry says how much that is.
+fn expect_judged_by_area(design: Design, errors: Errors, degrees: F64, kept: F64, is_aimed: Bool) {
+  beam = Beam.new(design, 2000, [degrees], is_aimed)
+  lens = Lens.with_errors(design, [errors])
+  light = beam.shine_through(lens)
+  for min_light_percent in [60, 80, 90, 97] {
+    plan = Plan.of(design, beam, [Tolerances {}], 1, Goal { max_blur: 1e9, min_light_percent })
+    wanted = F64(min_light_percent) / 100.0
+    if not kept.is_near(wanted, 0.01) {
+      expect (plan.inspect(lens, light) is :dark) == (kept < wanted)
+    }
+  }
+}
+
+test "a tilted lens is too dark when it faces too little of the light" (tilt: i8, slant: i8) {
+  (tilt_y, degrees) = (10.0 * F64(tilt) / 128.0, 70.0 * F64(slant) / 128.0)
+  kept = (degrees - tilt_y).to_radians().cos() / degrees.to_radians().cos()
+  design = samples.from_radii([(50.0, 150.0, 10.0, 1.5)])
+  expect_judged_by_area(design, Errors { tilt_y }, degrees, kept, each(false, true))
+}
+
+test "a dome is too dark when its silhouette has shrunk, however its beam has" (
+  bend: u8,
+  slant: i8,
+) {
+  // The error makes it a smaller hemisphere, whose silhouette keeps its shape.
+  curvature = 0.1 * F64(bend) / 255.0
+  kept = (0.2 / (0.2 + curvature)).powi(2)
+  design = samples.from_radii([(5.0, 14.0, 10.0, 1.8)])
+  expect_judged_by_area(
+    design,
+    Errors { curvature },
+    60.0 * F64(slant) / 128.0,
+    kept,
+    each(false, true),
+  )
+}
