@@ -32,6 +32,8 @@
 17. A call that leaves out `rays` or `aim` answers exactly as if I had given 2000 or true.
 18. Moving a wide, flat filter along the axis, in front of a lens, adds no blur and loses no light,
     at any angle, even with few unaimed rays.
+19. Whether a lens is too dark depends on the area of light that arrives, by one rule, with or
+    without `aim`.
 
 ## Other rules that a user would notice
 - A ray is blocked if it misses a surface, meets it outside its opening or on the far half of its
@@ -40,10 +42,8 @@
   negative.
 - At a steep angle, a convex first surface bulges out beyond its rim. The wide beam is widened to
   cover it, so some rays miss the lens and count as blocked.
-- Without `aim`, each imagined lens gets a beam that covers its own first surface, and its light is
-  the share of that beam which arrives. That ignores how much larger or smaller a tilt makes the
-  surface look, which is under 2% for a tilt of 1 degree at an angle of 45, but about 10% at 80. An
-  aimed study compares areas, so it counts that.
+- A lens with just the light that was asked for passes. To allow for rounding, it may be short by one
+  part in 10^12.
 - Without `aim`, moving a stop lets the same number of rays through, while it stays inside the beam.
   The rays follow it paraxially, so strong aberration can still gain or lose one at its edge.
 - A filter is any run of surfaces with a curvature of exactly 0 that comes before the first curved

@@ -194,14 +194,15 @@ same `rays`, `angles` and `aim`. With fewer, it's refused as `too_few_rays`, eve
 fewest arrivals, and how many it had. Raise `rays`, or set `aim` if it was false, and ask again. An
 imagined lens may pass with fewer than 40.
 
-Without `aim`, a lens's count of arrivals is compared with the design's. With it, the same seed
-imagines the same lenses, each is aimed at as it was made, and its light is compared, as an area,
-with the design's `light_by_angle`. So a lens whose errors narrow its beam is too dark, even if
-every ray arrives.
+Whatever `aim` is, the same seed imagines the same lenses, and each gets a beam that fits it as it
+was made. In trials and in the ranking, its light is compared, as an area, with the design's
+`light_by_angle`. So a lens whose errors narrow its beam, or tilt it away from the light, can be too
+dark even if every ray arrives.
 
-A lens that can't be aimed at may get only a handful of the wide beam's rays through. If the
-design's light would fill fewer than 30 of them, n arrivals only count as n − 2√n, so that luck
-doesn't pass a dark lens. That can fail a good one, and more `rays` make it rarer.
+A lens that gets the wide beam, because `aim` is false or it can't be aimed at, may get only a
+handful of rays through. If the design's light would fill fewer than 30 of that beam's rays, n
+arrivals only count as n − 2√n, so that luck doesn't pass a dark lens. That can fail a good one, and
+more `rays` make it rarer.
 
 `ranking` lists the `surfaces`, numbered from 0, beginning with the one that most needs care. To
 rank them, each error is tried alone at both ends of its tolerance. `blur_growth` is the root sum of
@@ -263,8 +264,8 @@ Proved of studies:
 - Each error of an imagined lens is within its own surface's tolerance, and is made in that surface.
 - A trial passes exactly when its lens keeps enough light at every angle, and has a best focus with
   no more than the blur allowed. It's too dark exactly when it lacks that light, or fewer than three
-  rays arrive at some angle. The light is what its rays show: their count or, with `aim`, their area,
-  less any discount for a lens that can't be aimed at.
+  rays arrive at some angle. The light is the area that its rays show, by one rule whatever `aim`
+  is, less any discount for a handful of the wide beam's rays.
 - A report's counts are those of the trials so far. They depend only on the design, the seed and the
   study's settings, and not on batches or other calls.
 - A connection's studies take turns in order. Each turn moves its study on, whatever calls are
@@ -273,9 +274,7 @@ Proved of studies:
   in the design's order. Each entry comes from trying its own surface's errors alone, at both ends.
 
 It isn't proved that a lens's rays show its true light and blur, so a trial or a ranking can still
-misjudge it. Without `aim`, the count can be off by 10% or more at a steep angle, however many rays
-you launch, if the first surface is tilted, or is nearly a hemisphere and has a curvature error. Good
-lenses can then fail, and dark ones pass. Set `aim` for those.
+misjudge it, above all where few rays arrive.
 
 Only tested:
 - The path of a ray and the focal length. They're compared with the lensmaker's equation, Gauss's
@@ -296,6 +295,8 @@ Only tested:
 - That moving a stop, without `aim`, lets the same number of rays through, even if it isn't the
   smallest opening or lies beyond a focus. That's tested along the axis, in lenses with little
   aberration.
+- That a lens is too dark just when its true light is too little. It's compared with geometry, for a
+  tilted surface and a dome, with and without aiming.
 - That moving a wide, flat filter in front of a lens changes neither its light nor its blur. That's
   tested out to 70 degrees, with and without aiming.
 - That a trial draws its errors from the whole seed and its own number, evenly and independently.

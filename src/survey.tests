@@ -127,7 +127,7 @@ fn expect_harmless_iris(
     List.filled_by(rows.size, i => Tolerances { decenter: if i == 2 { decenter } else { 0.0 } })
   goal = Goal { max_blur: 1.0, min_light_percent: 95 }
   plan = Plan.of(design, Beam.new(design, rays, [0.0]), tolerances, 1, goal)
-  expect plan.nominal_arrivals == [arrived]
+  expect spot.measure(design, plan.beam).arrived_by_angle == [arrived]
 
   verdicts = List.filled_by(1000, number => plan.run_trial(number).verdict)
   expect verdicts.count(verdict => verdict is :passed) == 1000

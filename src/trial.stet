@@ -12,6 +12,9 @@ pub const min_nominal_arrivals = 40
 // This is well under that, so that a design's own beam is never too coarse for its lenses.
 const handful = 30.0
 
+// Areas are rounded, so a lens with just the light that was asked for may seem this much short.
+const rounding = 1e-12
+
 pub type BlurLimit = F64 where it > 0.0, "must be more than 0"
 pub type Percent = Int where 0 <= it <= 100, "must be 0 to 100"
 
@@ -30,21 +33,18 @@ pub type Plan {
   pub readonly tolerances: List<Tolerances>,
   pub readonly seed: Int,
   pub readonly goal: Goal,
-  pub readonly nominal_arrivals: List<Int>,  // for each angle, with no errors
-  pub readonly nominal_light: List<F64>,     // the same, as areas
+  pub readonly nominal_light: List<F64>,  // the area that arrives at each angle, with no errors
   pub readonly nominal_blur: F64,
 }
   claim @tolerances.size == @design.surfaces.size
   claim identical(least_blur(@beam, Lens.new(@design)), @nominal_blur)
-  claim @nominal_arrivals
-    == @beam.shine_through(Lens.new(@design)).bundles.map(each => each.rays.arrived)
   claim identical(
     @nominal_light,
     @beam.shine_through(Lens.new(@design)).bundles.map(each => arriving_area(each)),
   )
 
   // No lens is judged against a handful of rays.
-  claim every arrived in @nominal_arrivals { arrived >= 40 }
+  claim every each in @beam.shine_through(Lens.new(@design)).bundles { each.rays.arrived >= 40 }
 
 // A lens's blur at its own best focus, or none if it has no focus.
 pub spec fn least_blur(beam: Beam, lens: Lens) -> F64? {
@@ -94,7 +94,7 @@ pub fn Plan.of(
 
   nominal_blur = nominal.at_best_focus?.blur else fail PlanError.no_focus
   nominal_light = nominal.light_by_angle
-  Plan { design, beam, tolerances, seed, goal, nominal_arrivals, nominal_light, nominal_blur }
+  Plan { design, beam, tolerances, seed, goal, nominal_light, nominal_blur }
 }
 
 pub type Finding = dark | unfocused | blur(F64)
@@ -112,18 +112,14 @@ pub fn Plan.inspect(self, lens: Lens, light: Light) -> Finding {
   :blur(image.best_spot()?.blur else return :unfocused)
 }
 
-// An aimed beam narrows along with the light, so its count of arrivals wouldn't show a loss.
+// Each lens gets a beam of its own size, so a count of arrivals wouldn't show its light.
 fn Plan.keeps_enough_light(self, angle: Int, bundle: Bundle) -> Bool {
-  percent = @goal.min_light_percent
-  if @beam.is_aimed {
-    100.0 * sure_light(bundle, @nominal_light[angle]) >= F64(percent) * @nominal_light[angle]
-  } else {
-    100 * bundle.rays.arrived >= percent * @nominal_arrivals[angle]
-  }
+  nominal = @nominal_light[angle]
+  100.0 * sure_light(bundle, nominal) >= F64(@goal.min_light_percent) * nominal * (1.0 - rounding)
 }
 
-// A lens that can't be aimed at gets the wide beam. If its design's light would fill only a handful
-// of those rays, luck could pass a dark lens, so twice the root of its arrivals are left out.
+// If a lens gets the wide beam, and its design's light would fill only a handful of those rays,
+// luck could pass a dark lens. So twice the root of its arrivals are then left out.
 fn sure_light(bundle: Bundle, nominal_light: F64) -> F64 {
   (launched, arrived) = (F64(bundle.rays.launched), F64(bundle.rays.arrived))
   is_coarse = bundle.coverage == 1.0 and nominal_light * launched < handful * bundle.area
@@ -144,7 +140,7 @@ pub spec fn Plan.finding(self, lens: Lens, light: Light) -> Finding {
 spec fn Plan.is_bright(self, light: Light) -> Bool {
   is_measurable(light) and every i, bundle in light.bundles {
     nominal = @nominal_light.get(i) else 0.0
-    100.0 * credited_area(bundle, nominal) >= F64(@goal.min_light_percent) * nominal
+    100.0 * credited_area(bundle, nominal) >= F64(@goal.min_light_percent) * nominal * (1.0 - 1e-12)
   }
 }
 

@@ -73,6 +73,19 @@ test "a lens is too dark if any one angle is, and just enough light will do" {
   expect (plan.inspect(lens, light) is :dark) == (arrived == 35)
 }
 
+test "rounding doesn't fail a lens that has just the light that was asked for" {
+  (percent, degrees) = (each(3..100), each(0.0, 7.0))
+  design = samples.from_radii([(50.0, 150.0, 10.0, 1.5)])
+  goal = Goal { max_blur: 1.0, min_light_percent: percent }
+  plan = Plan.of(design, Beam.new(design, 100, [degrees]), [Tolerances {}], 1, goal)
+  lens = Lens.new(design)
+
+  var light = plan.beam.shine_through(lens)
+  light.bundles[0].arrivals.truncate(percent)
+  light.bundles[0].rays = RayCounts { launched: 100, arrived: percent, blocked: 100 - percent }
+  expect plan.inspect(lens, light) is not :dark
+}
+
 test "a lens that has only moved sideways is as bright and as blurred as its design" {
   design = samples.from_radii([(50.0, 150.0, 10.0, 1.5)])
   blur = plan_for(design, Tolerances {}, within(1.0)).nominal_blur
