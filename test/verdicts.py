@@ -87,6 +87,19 @@ def check_dark_balls_fail(client):
         assert 145 <= finished["too_dark"] <= 190, finished
 
 
+def check_all_the_light(client):
+    tolerances = [{"decenter": 0.02} if surface == 5 else {} for surface in range(11)]
+    settings = dict(aim=True, rays=2400, max_blur=1, min_light_percent=100, tolerances=tolerances)
+    _, finished = studied(client, client.create(DOUBLE_GAUSS)["design"], **settings)
+    assert finished["passed"] == 1000, finished
+
+    design = client.create([(0.02, 3, 20, 1.5), (0, 78, 20, 1), (0, 20, 1, 1)])["design"]
+    for percent, curvature in [(100, 0.000025), (99, 0.00005)]:
+        tolerances = [{"curvature": curvature}, {}, {}]
+        _, finished = studied(client, design, max_blur=1, min_light_percent=percent, tolerances=tolerances)
+        assert 210 <= finished["too_dark"] <= 240 and finished["too_blurred"] == 0, finished
+
+
 with server():
     client = Client()
     check_blurred_lenses_fail(client)
@@ -96,4 +109,5 @@ with server():
         check_filter(client, opening, **FEW_UNAIMED)
     check_bright_balls_pass(client)
     check_dark_balls_fail(client)
+    check_all_the_light(client)
     client.close()
