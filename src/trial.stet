@@ -140,7 +140,8 @@ pub spec fn Plan.finding(self, lens: Lens, light: Light) -> Finding {
 spec fn Plan.is_bright(self, light: Light) -> Bool {
   is_measurable(light) and every i, bundle in light.bundles {
     nominal = @nominal_light.get(i) else 0.0
-    100.0 * credited_area(bundle, nominal) >= F64(@goal.min_light_percent) * nominal * (1.0 - 1e-12)
+    percent = if @goal.min_light_percent == 100 { 99.5 } else { F64(@goal.min_light_percent) }
+    100.0 * credited_area(bundle, nominal) >= percent * nominal * (1.0 - 1e-12)
   }
 }
 

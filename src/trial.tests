@@ -235,3 +235,29 @@ test "a dome is too dark when its silhouette has shrunk, however its beam has" (
     each(false, true),
   )
 }
+
+test "a lens that loses next to no light is never too dark, whatever is asked for" (
+  iris: u8,
+  slant: i8,
+  seed: Int,
+  min_light_percent: Percent,
+) {
+  design = samples.double_gauss(0.5 + F64(iris) / 25.0)
+  tolerances = List.filled_by(11, i => Tolerances { decenter: if i == 5 { 0.02 } else { 0.0 } })
+  beam = Beam.new(design, 2000, [14.0 * F64(slant) / 128.0], is_aimed: true)
+  plan = Plan.of(design, beam, tolerances, seed, Goal { max_blur: 1.0, min_light_percent })
+  for number in 0..4 { expect plan.run_trial(number).verdict == :passed }
+}
+
+test "asking for all the light lets a lens lose half a percent, and 99 means 99" {
+  (min_light_percent, enough) = each((100, 995), (99, 990))
+  design = samples.from_radii([(50.0, 150.0, 10.0, 1.5)])
+  beam = Beam.new(design, 1000, [0.0], each(false, true))
+  plan = Plan.of(design, beam, [Tolerances {}], 1, Goal { max_blur: 1.0, min_light_percent })
+  (lens, arrived) = (Lens.new(design), each(enough - 1, enough))
+
+  var light = beam.shine_through(lens)
+  light.bundles[0].arrivals.truncate(arrived)
+  light.bundles[0].rays = RayCounts { launched: 1000, arrived, blocked: 1000 - arrived }
+  expect (plan.inspect(lens, light) is :dark) == (arrived < enough)
+}
