@@ -51,7 +51,7 @@
 - An imagined lens is aimed at through the surface that is its design's stop, even if its errors
   make another opening the narrowest.
 - An aimed light is up to about 0.1% over, and varies by about a part in 100,000 with where the lens
-  stands. So with `aim`, a `min_light_percent` of 100 may fail a lens whose errors cost it no light.
+  stands.
 - Two openings only tie for the stop if their beams' widths are equal in floating point.
 - `set_f_number` never makes another surface the stop. At the very end of the range, it stops a
   rounding error short of a tie that it would lose, so the next call adjusts the same surface.

@@ -176,7 +176,7 @@ the light that a grid of 280,000 rays found.
 | `trials` | how many lenses to imagine, from 1 to 10,000,000 |
 | `tolerances` | a list with one entry for each surface, or a single entry for them all |
 | `max_blur` | the most blur that passes, at each lens's own best focus |
-| `min_light_percent` | the share of the design's light that must still arrive at each angle, by default 90 |
+| `min_light_percent` | the share of the design's light that must still arrive at each angle, from 0 to 100, by default 90 |
 | `report_every` | the number of trials between reports, by default a tenth of them |
 
 An entry of `tolerances` may have a `curvature` (up to 1), `gap` (100), `index` (0.5), `decenter`
@@ -198,6 +198,9 @@ Whatever `aim` is, the same seed imagines the same lenses, and each gets a beam 
 was made. In trials and in the ranking, its light is compared, as an area, with the design's
 `light_by_angle`. So a lens whose errors narrow its beam, or tilt it away from the light, can be too
 dark even if every ray arrives.
+
+Light can't be measured finely enough to ask for all of it. So a `min_light_percent` of 100 is judged
+as 99.5, whatever `aim` is. Every other percentage means just what it says.
 
 A lens that gets the wide beam, because `aim` is false or it can't be aimed at, may get only a
 handful of rays through. If the design's light would fill fewer than 30 of that beam's rays, n
@@ -265,7 +268,8 @@ Proved of studies:
 - A trial passes exactly when its lens keeps enough light at every angle, and has a best focus with
   no more than the blur allowed. It's too dark exactly when it lacks that light, or fewer than three
   rays arrive at some angle. The light is the area that its rays show, by one rule whatever `aim`
-  is, less any discount for a handful of the wide beam's rays.
+  is, less any discount for a handful of the wide beam's rays. Enough is `min_light_percent` of the
+  design's, with 100 taken as 99.5.
 - A report's counts are those of the trials so far. They depend only on the design, the seed and the
   study's settings, and not on batches or other calls.
 - A connection's studies take turns in order. Each turn moves its study on, whatever calls are

@@ -26,6 +26,11 @@ pub data Goal {
   min_light_percent: Percent,
 }
 
+// Light can't be measured finely enough to ask for all of it.
+fn Goal.judged_percent(self) -> F64 {
+  if @min_light_percent == 100 { 99.5 } else { F64(@min_light_percent) }
+}
+
 // Everything that a trial depends on. It has its own copy of the design.
 pub type Plan {
   pub readonly design: Design,
@@ -115,7 +120,7 @@ pub fn Plan.inspect(self, lens: Lens, light: Light) -> Finding {
 // Each lens gets a beam of its own size, so a count of arrivals wouldn't show its light.
 fn Plan.keeps_enough_light(self, angle: Int, bundle: Bundle) -> Bool {
   nominal = @nominal_light[angle]
-  100.0 * sure_light(bundle, nominal) >= F64(@goal.min_light_percent) * nominal * (1.0 - rounding)
+  100.0 * sure_light(bundle, nominal) >= @goal.judged_percent() * nominal * (1.0 - rounding)
 }
 
 // If a lens gets the wide beam, and its design's light would fill only a handful of those rays,
