@@ -61,16 +61,20 @@ test "a lens that comes out diverging doesn't pass, whatever blur is allowed" {
   }
 }
 
+// Judges a perfect lens as if only so many of its rays had arrived at one angle.
+fn is_dark_with(plan: Plan, angle: Int, arrived: Int) -> Bool {
+  (lens, launched) = (Lens.new(plan.design), plan.beam.points.size)
+  var light = plan.beam.shine_through(lens)
+  light.bundles[angle].arrivals.truncate(arrived)
+  light.bundles[angle].rays = RayCounts { launched, arrived, blocked: launched - arrived }
+  plan.inspect(lens, light) is :dark
+}
+
 test "a lens is too dark if any one angle is, and just enough light will do" {
   design = samples.from_radii([(50.0, 150.0, 10.0, 1.5)])
   plan = Plan.of(design, Beam.new(design, 40, [0.0, 2.0]), [Tolerances {}], 1, within(1.0))
-  lens = Lens.new(design)
   (angle, arrived) = (each(0, 1), each(35, 36))
-
-  var light = plan.beam.shine_through(lens)
-  light.bundles[angle].arrivals.truncate(arrived)
-  light.bundles[angle].rays = RayCounts { launched: 40, arrived, blocked: 40 - arrived }
-  expect (plan.inspect(lens, light) is :dark) == (arrived == 35)
+  expect is_dark_with(plan, angle, arrived) == (arrived == 35)
 }
 
 test "rounding doesn't fail a lens that has just the light that was asked for" {
@@ -78,12 +82,7 @@ test "rounding doesn't fail a lens that has just the light that was asked for" {
   design = samples.from_radii([(50.0, 150.0, 10.0, 1.5)])
   goal = Goal { max_blur: 1.0, min_light_percent: percent }
   plan = Plan.of(design, Beam.new(design, 100, [degrees]), [Tolerances {}], 1, goal)
-  lens = Lens.new(design)
-
-  var light = plan.beam.shine_through(lens)
-  light.bundles[0].arrivals.truncate(percent)
-  light.bundles[0].rays = RayCounts { launched: 100, arrived: percent, blocked: 100 - percent }
-  expect plan.inspect(lens, light) is not :dark
+  expect not is_dark_with(plan, 0, percent)
 }
 
 test "a lens that has only moved sideways is as bright and as blurred as its design" {
@@ -152,11 +151,8 @@ test "a seed imagines the same lenses, with or without aim" (number: u16) {
 
 test "an aimed lens with under three arrivals is too dark, even if no light is asked for" {
   plan = narrowing(Tolerances {}, 0, 40, is_aimed: true)
-  (lens, arrived) = (Lens.new(plan.design), each(2, 3))
-  var light = plan.beam.shine_through(lens)
-  light.bundles[0].arrivals.truncate(arrived)
-  light.bundles[0].rays = RayCounts { launched: 40, arrived, blocked: 40 - arrived }
-  expect (plan.inspect(lens, light) is :dark) == (arrived == 2)
+  arrived = each(2, 3)
+  expect is_dark_with(plan, 0, arrived) == (arrived == 2)
 }
 
 // Some errors bend this lens's light into a shape that can't be aimed at, and then under ten rays
@@ -254,10 +250,6 @@ test "asking for all the light lets a lens lose half a percent, and 99 means 99"
   design = samples.from_radii([(50.0, 150.0, 10.0, 1.5)])
   beam = Beam.new(design, 1000, [0.0], each(false, true))
   plan = Plan.of(design, beam, [Tolerances {}], 1, Goal { max_blur: 1.0, min_light_percent })
-  (lens, arrived) = (Lens.new(design), each(enough - 1, enough))
-
-  var light = beam.shine_through(lens)
-  light.bundles[0].arrivals.truncate(arrived)
-  light.bundles[0].rays = RayCounts { launched: 1000, arrived, blocked: 1000 - arrived }
-  expect (plan.inspect(lens, light) is :dark) == (arrived < enough)
+  arrived = each(enough - 1, enough)
+  expect is_dark_with(plan, 0, arrived) == (arrived < enough)
 }
