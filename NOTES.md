@@ -1,11 +1,11 @@
 # Notes
 
 ## Open questions about the spec
-- Should `set_f_number` give up the handle that it's called with? The ticket doesn't say, and rule 4
-  says that a handle means its design until you release it. So the reply has a new handle, and the
-  old one stays as it was. Each turn of the ring then takes one of a connection's 256 handles until
-  you release it, and the call can be refused as `too_many_designs` or `server_full`, as a `create`
-  can, though the ticket lists neither.
+- Is rule 18 close enough with `aim` true? It's exact with `aim` false. But an aim is searched for
+  anew in each lens, so a moved filter can still gain or lose a ray at a rim. In some 9,000 random
+  settings, that added at most 0.03% to a camera lens's blur, and 1.4% to a singlet's beyond 70
+  degrees. Four times, beyond 80 degrees, the move made the aim fail, and the filter seemed to do
+  real harm. The search was left alone, since changing it would break rule 13.
 
 ## Rules that must always hold
 1. Every ray that is launched is counted exactly once: as arrived, blocked or internally reflected.
@@ -42,10 +42,11 @@
   negative.
 - At a steep angle, a convex first surface bulges out beyond its rim. The wide beam is widened to
   cover it, so some rays miss the lens and count as blocked.
-- A lens with just the light that was asked for passes. To allow for rounding, it may be short by one
-  part in 10^12.
-- Without `aim`, moving a stop lets the same number of rays through, while it stays inside the beam.
-  The rays follow it paraxially, so strong aberration can still gain or lose one at its edge.
+- A lens with just the light that was asked for passes. To allow for rounding, it may be short by
+  one part in 10^12.
+- With `aim` false, moving a stop sideways lets the same number of rays through, while it stays
+  inside the beam. The rays follow it paraxially, so strong aberration can still gain or lose one at
+  its edge.
 - A filter is any run of surfaces with a curvature of exactly 0 that comes before the first curved
   one and the stop. Unaimed rays don't allow for any other gap.
 - An imagined lens is aimed at through the surface that is its design's stop, even if its errors

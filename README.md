@@ -75,7 +75,8 @@ the lens (the first, in a tie). The `f_number` is the focal length, without its 
 diameter.
 
 Nothing checks for crossed faces or a negative thickness, in a design or in an imagined lens. A lens
-that can't be made is neither refused nor failed for that.
+that can't be made is neither refused nor failed for that, and `set_f_number` may widen a lens until
+its faces cross.
 
 ### Setting the f-number
 `set_f_number` widens or narrows the opening of a design's stop until the lens has the `f_number`
@@ -199,8 +200,9 @@ was made. In trials and in the ranking, its light is compared, as an area, with 
 `light_by_angle`. So a lens whose errors narrow its beam, or tilt it away from the light, can be too
 dark even if every ray arrives.
 
-Light can't be measured finely enough to ask for all of it. So a `min_light_percent` of 100 is judged
-as 99.5, whatever `aim` is. Every other percentage means just what it says.
+Light can't be measured finely enough to ask for all of it. So a `min_light_percent` of 100 is
+judged as 99.5, whatever `aim` is. Every other percentage means just what it says. But light is
+sampled as a blur is: with 100 arrivals, each ray is 1% of it, so a tight limit needs many.
 
 A lens that gets the wide beam, because `aim` is false or it can't be aimed at, may get only a
 handful of rays through. If the design's light would fill fewer than 30 of that beam's rays, n
@@ -218,9 +220,12 @@ minutes for the largest design and beam. With `aim`, it can be ten times that if
 lens's openings, and the luck of which ones arrive is taken for a change of blur. At 256 rays, a
 surface can come first with under half the worst one's growth. Leave `aim` true, or check with more
 `rays`. A wide, flat filter in front of the lens is spared that: the rays allow for its gaps and its
-index, so those add no blur and lose no light. With `aim`, they're as harmless but for the aim's own
-error. That's about a millionth of the blur in a camera lens, but beyond 70 degrees it can be 0.2%,
-and rarely the move makes the aim fail.
+index, so those add no blur and lose no light. With `aim` true, they're as harmless but for the
+aim's own error. That's usually under a millionth of the blur, but one ray at a rim can make it
+0.03%, or over 1% beyond 70 degrees. Very rarely, beyond 80 degrees, the move makes the aim fail.
+
+Studies share the server's processors, and there's no limit on how much other callers' largest
+studies can slow yours. It can be a hundredfold or more. Only quick calls stay quick.
 
 A client that closes its sending side still gets its studies' results, along with a
 `{"type":"working"}` about once a second.
@@ -257,7 +262,7 @@ it takes:
   add up to those launched, and that's the beam's size for each lens.
 - An angle's light is the area that its rays were spread over, times the share of them that arrive.
 - A blur is the RMS distance of all the rays that arrive from the centers of their spots, as
-  src/sharpness.stet defines it in floating point. Without `aim`, every ray has the same weight. So
+  src/sharpness.stet defines it in floating point. With `aim` false, every ray weighs the same. So
   a blur can't hide a wild ray: one with an nth of the weight misses by √n blurs at most, but for
   rounding.
 - The best focus is where the least-squares formula puts it, and is behind the lens. That no other
@@ -294,13 +299,13 @@ Only tested:
   rays arrive. It's compared with exact shapes, and with fine grids in camera lenses and random
   ones.
 - That a `blur` with `aim` false gives the numbers that it did before there was aiming.
-- That a camera lens's blur is right to 1% by default, out to 20 degrees. It's compared with a fine
-  grid.
-- That moving a stop, without `aim`, lets the same number of rays through, even if it isn't the
+- That a camera lens's blur is right to 1% by default. A double Gauss and a triplet are compared
+  with a fine grid, out to 20 degrees.
+- That moving a stop, with `aim` false, lets the same number of rays through, even if it isn't the
   smallest opening or lies beyond a focus. That's tested along the axis, in lenses with little
   aberration.
-- That a lens is too dark just when its true light is too little. It's compared with geometry, for a
-  tilted surface and a dome, with and without aiming.
+- That a lens is too dark when its true light is too little, and not otherwise, to within 1%. It's
+  compared with geometry, for a tilted surface and a dome, with and without aiming.
 - That moving a wide, flat filter in front of a lens changes neither its light nor its blur. That's
   tested out to 70 degrees, with and without aiming.
 - That a trial draws its errors from the whole seed and its own number, evenly and independently.
