@@ -250,12 +250,12 @@ test "releasing a design and creating another doesn't disturb its study" with sc
 // `simulate` runs this many times, with the server's tasks in different orders.
 test "clients that study at once get what one gets alone" with scenarios {
   with_server(() => {
-    ours = study(5, 4, `,"report_every":2`)
+    ours = study(5, 4, `,"report_every":2,"aim":false`)
     alone = replies_to(5, send("alone", [create([front, back]), ours]))
     expect alone.map(kind).last() == "finished"
 
-    blur = `{"id":3,"call":"blur","design":1,"rays":3}`
-    calls = [create([front, back]), ours, blur, study(6, 2), release_first]
+    blur = `{"id":3,"call":"blur","design":1,"rays":3,"aim":false}`
+    calls = [create([front, back]), ours, blur, study(6, 2, `,"aim":false`), release_first]
     seen = simulate(only: [], () => tasks.map_index(3, i => {
       replies_to(5, send("client-{i}", calls.map(call => call[..])))
     }))
