@@ -5,27 +5,19 @@ import sys
 import time
 
 sys.path.insert(0, os.path.join(os.path.dirname(os.path.abspath(__file__)), "support"))
-from client import DOUBLE_GAUSS, SHOP, Client, server, study
-
-
-def double_gauss(iris):
-    return DOUBLE_GAUSS[:5] + [(0, 12.42813, iris, 1)] + DOUBLE_GAUSS[6:]
+from client import Client, server, without_ids
+from lenses import SHOP, double_gauss, lens
 
 
 def answers(client, design):
-    """Returns every reply to a focus, a blur and a study, without the numbers that only name them."""
+    """Returns every reply to a focus, a blur and a study."""
     beam = dict(design=design, angles=[0, 10, 14], aim=True, rays=256)
     replies = [client.ask("focus", design=design), client.ask("blur", **beam)]
-    replies.append(client.ask("study", **study(trials=1000, max_blur=0.0046, tolerances=SHOP, **beam)))
-    assert replies[-1]["type"] == "started", replies
-    while replies[-1]["type"] != "finished":
-        replies.append(client.receive())
-    return [{name: value for name, value in reply.items() if name not in ("id", "study")} for reply in replies]
+    return without_ids(replies + client.run_study(max_blur=0.0046, tolerances=SHOP, **beam).replies)
 
 
-def check_as_if_typed():
-    client = Client()
-    reply = client.ask("set_f_number", design=client.create(double_gauss(20))["design"], f_number=11)
+def check_as_if_typed(client):
+    reply = client.ask("set_f_number", design=client.create(double_gauss(20)), f_number=11)
     assert reply["stop"] == 5 and round(reply["opening"], 5) == 5.426, reply
 
     replies = answers(client, reply["design"])
@@ -33,14 +25,13 @@ def check_as_if_typed():
     assert abs(focus["f_number"] - 11) <= 11e-9, focus
     assert [round(light, 1) for light in blur["light_by_angle"]] == [64.3, 62.7, 61.0], blur
     assert (finished["passed"], finished["too_blurred"]) == (979, 21), finished
-    assert replies == answers(client, client.create(double_gauss(reply["opening"]))["design"])
-    client.close()
+    assert replies == answers(client, client.create(double_gauss(reply["opening"])))
 
 
-def check_largest():
+def check_largest(client):
     """This design bends rays as hard as any can. Both ends of its range have to be found."""
-    client = Client()
-    design = client.create([(2, 10_000, 1, 1) if i % 2 else (-2, 10_000, 1, 5) for i in range(63)] + [(0, 0, 0.001, 1)])["design"]
+    rows = [(2, 10_000, 1, 1) if i % 2 else (-2, 10_000, 1, 5) for i in range(63)]
+    design = client.create(lens(*rows, (0, 0, 0.001, 1)))
     start = time.monotonic()
     for turn in range(1000):
         refusal = client.ask("set_f_number", design=design, f_number=1e308 if turn % 2 else 1e-308)
@@ -52,9 +43,8 @@ def check_largest():
         focus = client.ask("focus", design=design)
         assert focus["stop"] == reply["stop"] == 63 and abs(focus["f_number"] / nearest - 1) <= 1e-9, focus
     assert time.monotonic() - start < 30, "setting an f-number isn't a quick call"
-    client.close()
 
 
-with server():
-    check_as_if_typed()
-    check_largest()
+with server(), Client() as client:
+    check_as_if_typed(client)
+    check_largest(client)

@@ -6,7 +6,8 @@ import sys
 import time
 
 sys.path.insert(0, os.path.join(os.path.dirname(os.path.abspath(__file__)), "support"))
-from client import TRIPLET, Client, server, study
+from client import HAS_CPU_TIME, Client, cpu_ticks, server, study
+from lenses import TRIPLET
 
 with server() as process:
     piped = Client()
@@ -18,30 +19,26 @@ with server() as process:
 
     # This study would take hours, and has nothing to report until it ends.
     waiting = Client()
-    waiting.ask("create", surfaces=TRIPLET)
+    waiting.create(TRIPLET)
     waiting.ask("study", **study(trials=10**7, report_every=10**7, rays=5000))
     assert waiting.receive()["type"] == "ranking"
     waiting.socket.shutdown(socket.SHUT_WR)
     assert waiting.receive() == {"type": "working"}
     waiting.close()
 
-    def cpu_ticks():
-        with open(f"/proc/{process.pid}/stat") as stat:
-            return sum(map(int, stat.read().rsplit(")", 1)[1].split()[11:13]))
-
-    if os.path.exists("/proc/self/stat"):
+    if HAS_CPU_TIME:
         deadline = time.monotonic() + 30
         while True:
-            before = cpu_ticks()
+            before = cpu_ticks(process)
             time.sleep(1)
-            if cpu_ticks() - before <= 1:
+            if cpu_ticks(process) - before <= 1:
                 break
             assert time.monotonic() < deadline, "a study outlived its client"
 
 with server() as process:
     clients = [Client(), Client()]
     for client in clients:
-        client.ask("create", surfaces=TRIPLET)
+        client.create(TRIPLET)
         client.ask("study", **study(trials=10**7, report_every=10**7))
         assert client.receive()["type"] == "ranking"
     clients[1].socket.shutdown(socket.SHUT_WR)

@@ -8,14 +8,17 @@ import time
 from concurrent.futures import ThreadPoolExecutor
 
 sys.path.insert(0, os.path.join(os.path.dirname(os.path.abspath(__file__)), "support"))
-from client import TRIPLET, Client, server, study
+from client import Client, server, study, without_ids
+from lenses import SINGLET, TRIPLET, lens
 
-LARGEST_DESIGN = [
-    {"curvature": -0.0005 if i % 2 else 0.0005, "gap": 1, "opening": 60 if i else 10, "index": 1 if i % 2 else 1.5}
-    for i in range(64)
-]
+
+def weak_glasses(openings):
+    return lens(*[(-0.0005, 1, opening, 1) if i % 2 else (0.0005, 1, opening, 1.5) for i, opening in enumerate(openings)])
+
+
+LARGEST_DESIGN = weak_glasses([10] + [60] * 63)
 # To aim at this one, every ray has to be followed to the last surface.
-STOPPED_LAST = [{**surface, "opening": 60} for surface in LARGEST_DESIGN[:-1]] + [{**LARGEST_DESIGN[-1], "opening": 0.001}]
+STOPPED_LAST = weak_glasses([60] * 63 + [0.001])
 LARGEST_BEAM = {"rays": 10_000, "angles": list(range(8))}
 
 
@@ -23,49 +26,38 @@ def adds_up(rays, launched):
     return rays["launched"] == launched == rays["arrived"] + rays["blocked"] + rays["reflected"]
 
 
-def studied(other_studies, aim):
-    """Returns one study's replies. Its design is released while it runs beside the others."""
-    client = Client()
-    client.ask("create", surfaces=TRIPLET)
-    for seed in range(other_studies):
-        client.send("study", **study(seed=seed, trials=10**7, aim=False, rays=150 + 200 * seed))
-    ours = client.send("study", **study(trials=1000, aim=aim, rays=256))
-    client.send("release", design=1)
-    client.send("create", surfaces=LARGEST_DESIGN)
-
-    replies = []
-    while not replies or replies[-1]["type"] != "finished":
-        reply = client.receive()
-        assert reply["type"] != "error", reply
-        if reply.pop("id") == ours and reply["type"] != "started":
-            replies.append(reply)
-    client.close()
-    return replies
+def study_beside(other_studies, aim):
+    """Runs a study whose design is released while it runs beside the others."""
+    with Client() as client:
+        design = client.create(TRIPLET)
+        for seed in range(other_studies):
+            client.send("study", **study(seed=seed, trials=10**7, aim=False, rays=150 + 200 * seed))
+        ours = client.send("study", **study(aim=aim, rays=256))
+        client.send("release", design=design)
+        client.send("create", surfaces=LARGEST_DESIGN)
+        return client.follow_study(ours)
 
 
 def check_repeatable(aim):
-    alone = studied(0, aim)
-    assert 0 < alone[-1]["passed"] < 1000 and adds_up(alone[-1]["rays"], 256_000), alone[-1]
+    alone = study_beside(0, aim)
+    assert 0 < alone.passed < 1000 and adds_up(alone.rays, 256_000), alone
     with ThreadPoolExecutor(24) as pool:
-        assert all(replies == alone for replies in pool.map(studied, [0, 1, 2] * 8, [aim] * 24))
+        for found in pool.map(study_beside, [0, 1, 2] * 8, [aim] * 24):
+            assert without_ids(found.replies) == without_ids(alone.replies), found
 
 
 def check_readme_study():
     """A seed gives the count that README.md shows, in every run of every build."""
-    client = Client()
-    front = {"curvature": 0.02, "gap": 3, "opening": 10, "index": 1.5}
-    client.ask("create", surfaces=[front, {"curvature": 0, "gap": 98, "opening": 11, "index": 1}])
-    tolerances = [{"curvature": 0.001, "tilt": 0.5}]
-    client.send("study", **study(seed=7, trials=1000, max_blur=0.003, tolerances=tolerances))
-    finished = next(reply for reply in iter(client.receive, None) if reply["type"] == "finished")
-    assert finished["passed"] == 917, finished
-    client.close()
+    with Client() as client:
+        tolerances = [{"curvature": 0.001, "tilt": 0.5}]
+        found = client.run_study(client.create(SINGLET), seed=7, max_blur=0.003, tolerances=tolerances)
+        assert found.passed == 917, found
 
 
 def check_flood():
     """A study moves on during an unbroken run of quick calls, and they are all answered."""
     client = Client()
-    client.ask("create", surfaces=TRIPLET)
+    client.create(TRIPLET)
     client.ask("study", **study(trials=200))
     calls = b'{"id":0,"call":"focus","design":1}\n' * 200_000
     threading.Thread(target=client.socket.sendall, args=(calls,), daemon=True).start()
@@ -83,7 +75,7 @@ def check_flood():
 def check_prompt_replies():
     """A reply doesn't wait for the slow calls that were sent along with its own."""
     client = Client()
-    client.ask("create", surfaces=LARGEST_DESIGN)
+    client.create(LARGEST_DESIGN)
     blur = json.dumps({"id": 0, "call": "blur", "design": 1, **LARGEST_BEAM}).encode() + b"\n"
     start = time.monotonic()
     client.socket.sendall(blur * 12)
@@ -95,7 +87,7 @@ def check_prompt_replies():
 def check_largest(design, aim):
     client = Client()
     for handle in range(1, 257):
-        assert client.ask("create", surfaces=design)["design"] == handle
+        assert client.create(design) == handle
     for _ in range(16):
         assert client.ask("study", **study(trials=10**7, aim=aim, **LARGEST_BEAM))["type"] == "started"
     assert adds_up(client.ask("blur", design=1, aim=aim, **LARGEST_BEAM)["rays"], 80_000)

@@ -6,40 +6,13 @@ import socket
 import subprocess
 
 PORT = int(os.environ["PORT"])
-
-TRIPLET = [
-    {"curvature": 1 / radius, "gap": gap, "opening": opening, "index": index}
-    for radius, gap, opening, index in [
-        (22.01359, 3.258956, 19, 1.6226),
-        (-435.76044, 6.007551, 19, 1),
-        (-22.21328, 0.999975, 10, 1.62366),
-        (20.29192, 4.750409, 7.6, 1),
-        (79.6836, 2.952076, 15, 1.6226),
-        (-18.39533, 42.20778, 15, 1),
-    ]
-]
-
-# Rows of curvature, gap, opening and index.
-DOUBLE_GAUSS = [
-    (1 / 54.15325, 8.74666, 58.5, 1.60738),
-    (1 / 152.52192, 0.5, 56.3, 1),
-    (1 / 35.95062, 14, 48.6, 1.62041),
-    (0, 3.77697, 42.6, 1.60342),
-    (1 / 22.26992, 14.25306, 29.9, 1),
-    (0, 12.42813, 5.4, 1),
-    (-1 / 25.68503, 3.77697, 26.4, 1.60342),
-    (0, 10.83393, 33, 1.62041),
-    (-1 / 36.98022, 0.5, 37.9, 1),
-    (1 / 196.41733, 6.85817, 42.7, 1.62041),
-    (-1 / 67.14755, 57.31454, 43.3, 1),
-]
-
-SHOP = [{"curvature": 0.00002, "gap": 0.05, "index": 0.0005, "decenter": 0.02, "tilt": 0.03}]
+HAS_CPU_TIME = os.path.exists("/proc/self/stat")
 
 
 def study(**settings):
+    """Returns the fields of a study. With these defaults, some triplets pass and some don't."""
     tolerances = [{"curvature": 1e-4, "gap": 0.05, "index": 1e-3, "decenter": 0.02, "tilt": 0.05}]
-    return {"design": 1, "seed": 1, "max_blur": 0.005, "tolerances": tolerances, **settings}
+    return {"design": 1, "seed": 1, "trials": 1000, "max_blur": 0.005, "tolerances": tolerances, **settings}
 
 
 @contextlib.contextmanager
@@ -53,6 +26,35 @@ def server():
         assert process.wait(10) == 0, "the server didn't stop cleanly"
     finally:
         process.kill()
+
+
+def cpu_ticks(process):
+    """Returns the processor time that the server has used. It needs HAS_CPU_TIME."""
+    with open(f"/proc/{process.pid}/stat") as stat:
+        user, system = stat.read().rsplit(")", 1)[1].split()[11:13]
+    return int(user) + int(system)
+
+
+class FinishedStudy:
+    """All the replies to one study, from `started` to `finished`."""
+
+    def __init__(self, replies):
+        assert [reply["type"] for reply in replies[:2]] == ["started", "ranking"], replies
+        self.replies = replies
+        self.number = replies[0]["study"]
+        self.ranking = replies[1]["surfaces"]
+        self.ruinous_surfaces = [entry["surface"] for entry in self.ranking if entry["ruins_lens"]]
+        totals = replies[-1]
+        self.passed, self.too_blurred, self.too_dark = totals["passed"], totals["too_blurred"], totals["too_dark"]
+        self.rays = totals["rays"]
+
+    def __repr__(self):
+        return f"{self.ranking} {self.replies[-1]}"
+
+
+def without_ids(replies):
+    """Leaves out the numbers that only name a call or a study, so that replies can be compared."""
+    return [{name: value for name, value in reply.items() if name not in ("id", "study")} for reply in replies]
 
 
 class Client:
@@ -76,8 +78,28 @@ class Client:
         call_id = self.send(call, **fields)
         return next(reply for reply in iter(self.receive, None) if reply["id"] == call_id)
 
-    def create(self, rows):
-        return self.ask("create", surfaces=[dict(zip(["curvature", "gap", "opening", "index"], row)) for row in rows])
+    def create(self, lens):
+        """Returns the new design's handle."""
+        return self.ask("create", surfaces=lens)["design"]
+
+    def follow_study(self, call_id):
+        """Waits for a study to finish. It drops the replies to other calls, which mustn't be refused."""
+        replies = []
+        while not replies or replies[-1]["type"] != "finished":
+            reply = self.receive()
+            assert reply["type"] != "error", reply
+            if reply.get("id") == call_id:
+                replies.append(reply)
+        return FinishedStudy(replies)
+
+    def run_study(self, design, **settings):
+        return self.follow_study(self.send("study", **study(design=design, **settings)))
+
+    def __enter__(self):
+        return self
+
+    def __exit__(self, *_):
+        self.close()
 
     def close(self):
         self.lines.close()
