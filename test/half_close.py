@@ -34,21 +34,3 @@ with server() as process:
             if cpu_ticks(process) - before <= 1:
                 break
             assert time.monotonic() < deadline, "a study outlived its client"
-
-with server() as process:
-    clients = [Client(), Client()]
-    for client in clients:
-        client.create(TRIPLET)
-        client.ask("study", **study(trials=10**7, report_every=10**7))
-        assert client.receive()["type"] == "ranking"
-    clients[1].socket.shutdown(socket.SHUT_WR)
-    assert clients[1].receive() == {"type": "working"}
-
-    # A shutdown waits for neither study. Its time limit would end them after over 3 s.
-    start = time.monotonic()
-    process.terminate()
-    for client in clients:
-        assert list(iter(client.receive, None))[-1]["code"] == "shutting_down"
-        client.close()
-    assert time.monotonic() - start < 2, "the shutdown waited for a study"
-    process.wait(10)

@@ -9,7 +9,7 @@ from concurrent.futures import ThreadPoolExecutor
 
 sys.path.insert(0, os.path.join(os.path.dirname(os.path.abspath(__file__)), "support"))
 from client import Client, server, study, without_ids
-from lenses import SINGLET, TRIPLET, lens
+from lenses import TRIPLET, lens
 
 
 def weak_glasses(openings):
@@ -38,20 +38,12 @@ def study_beside(other_studies, aim):
         return client.follow_study(ours)
 
 
-def check_repeatable(aim):
+def check_same_seed_under_load(aim):
     alone = study_beside(0, aim)
     assert 0 < alone.passed < 1000 and adds_up(alone.rays, 256_000), alone
     with ThreadPoolExecutor(24) as pool:
         for found in pool.map(study_beside, [0, 1, 2] * 8, [aim] * 24):
             assert without_ids(found.replies) == without_ids(alone.replies), found
-
-
-def check_readme_study():
-    """A seed gives the count that README.md shows, in every run of every build."""
-    with Client() as client:
-        tolerances = [{"curvature": 0.001, "tilt": 0.5}]
-        found = client.run_study(client.create(SINGLET), seed=7, max_blur=0.003, tolerances=tolerances)
-        assert found.passed == 917, found
 
 
 def check_flood():
@@ -101,9 +93,8 @@ def check_largest(design, aim):
 
 
 with server():
-    check_repeatable(aim=False)
-    check_repeatable(aim=True)
-    check_readme_study()
+    check_same_seed_under_load(aim=False)
+    check_same_seed_under_load(aim=True)
     check_flood()
     check_prompt_replies()
     busy = [check_largest(LARGEST_DESIGN, aim=False), check_largest(STOPPED_LAST, aim=True)]

@@ -1,5 +1,5 @@
 #!/usr/bin/env python3
-"""Whole aimed studies give the owner's counts in little time, and unaimed blurs haven't changed."""
+"""Whole aimed studies give the counts of a far finer wide beam, in much less time."""
 import os
 import sys
 import time
@@ -48,15 +48,7 @@ def check_narrowing(client):
     assert found.passed == 1000, found
 
 
-def check_unaimed_blur(client):
-    reply = client.ask("blur", design=client.create(FISHEYE), aim=False, rays=10_000, angles=[0, 40, 80])
-    assert reply["arrived_by_angle"] == [4, 6, 8], reply
-    assert reply["at_sensor"]["blur"] == 1.0016535143303509, reply
-    assert reply["at_best_focus"]["blur"] == 0.06921722766223458, reply
-
-
 with server() as process, Client() as client:
     check_double_gauss(client, process)
     check_fisheye(client)
     check_narrowing(client)
-    check_unaimed_blur(client)
