@@ -1,10 +1,5 @@
 import ./samples
 
-// README.md's singlet, or its diverging twin.
-fn singlet(radius: F64 = 50.0) -> Design {
-  samples.from_radii([(radius, 3.0, 10.0, 1.5), (0.0, 98.0, 11.0, 1.0)])
-}
-
 fn f_number_of(design: Design) -> F64 {
   paraxial.focus(design)?.f_number else panic("the design is afocal")
 }
@@ -16,12 +11,12 @@ fn nearest(design: Design, f_number: FNumber) -> F64 {
 }
 
 test "a singlet's first surface is narrowed, whether it converges or diverges" {
-  adjusted = set_f_number(singlet(each(50.0, -50.0)), 20.0)
+  adjusted = set_f_number(each(samples.singlet(), samples.diverging()), 20.0)
   expect adjusted.stop == 0 and adjusted.opening == 5.0 and f_number_of(adjusted.design) == 20.0
 }
 
 test "a singlet's range ends at its second surface, and at the least opening" {
-  adjusted = set_f_number(singlet(), 9.0)
+  adjusted = set_f_number(samples.singlet(), 9.0)
   expect adjusted.opening.is_near(11.1111, 0.00005)
   expect nearest(adjusted.design, 8.0).is_near(8.909, 0.0005)
   expect nearest(adjusted.design, 200_000.0).is_near(100_000.0, 1e-6)
@@ -57,14 +52,14 @@ test "an afocal design has no f-number to set" {
 
 test "an end of the range is reached from within one part in a billion, and from no further" {
   (end, outward) = each((98.0 / 11.0, -1.0), (100_000.0, 1.0))
-  expect f_number_of(set_f_number(singlet(), end * (1.0 + outward * 0.99e-9)).design)
+  expect f_number_of(set_f_number(samples.singlet(), end * (1.0 + outward * 0.99e-9)).design)
     .is_near(end, end * 1e-14)
-  expect nearest(singlet(), end * (1.0 + outward * 1.01e-9)).is_near(end, end * 1e-14)
+  expect nearest(samples.singlet(), end * (1.0 + outward * 1.01e-9)).is_near(end, end * 1e-14)
 }
 
 test "the least and greatest numbers are out of reach" {
-  expect nearest(singlet(), F64.from_bits(1)).is_near(8.909, 0.0005)
-  expect nearest(singlet(), F64.max_value()).is_near(100_000.0, 1e-6)
+  expect nearest(samples.singlet(), F64.from_bits(1)).is_near(8.909, 0.0005)
+  expect nearest(samples.singlet(), F64.max_value()).is_near(100_000.0, 1e-6)
 }
 
 test "an iris that is opened as far as an earlier one stays the stop, so it can be closed again" {
@@ -80,7 +75,9 @@ test "a stop that ties with a later opening can be narrowed or left alone, but n
   expect nearest(design, 9.0).is_near(10.0, 1e-14)
 }
 
-// Works out the least and greatest f-numbers from the ticket's words, with a ray trace of its own.
+// Works out the least and greatest f-numbers, with a ray trace of its own. The stop can be from
+// 0.001 to 10,000 wide, so long as it fits its sphere and lets no wider a beam in than any other
+// opening.
 fn range_of(design: Design, stop: Int) -> (F64, F64) {
   var height = 1.0, slope = 0.0, index = 1.0, widest_beam = F64.infinity(), narrowest_beam = 0.0
   for i, surface in design.surfaces {

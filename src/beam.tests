@@ -9,9 +9,7 @@ fn counts(design: Design, rays: RaysPerAngle, angles: FieldAngles) -> RayCounts 
 }
 
 test "each fate gets its share of the opening's area" {
-  // Rays arrive out to a height of 10 / 1.5, are reflected out to 8, and are blocked out to 10.
-  dome = samples.from_radii([(0.0, 10.0, 20.0, 1.5), (-10.0, 5.0, 16.0, 1.0)])
-  expect counts(dome, 900, [0.0])
+  expect counts(samples.reflecting(), 900, [0.0])
     == RayCounts { launched: 900, arrived: 400, blocked: 324, reflected: 176 }
 }
 
@@ -232,7 +230,7 @@ test "no gap, thickness or index of a wide, flat filter changes a lens's light o
   slant: i8,
 ) {
   (camera, field) = each(
-    (samples.from_radii([(50.0, 150.0, 10.0, 1.5)]), 70.0),
+    (samples.rod(), 70.0),
     (
       samples.from_radii([(0.0, 4.0, 8.0, 1.0), (-40.0, 3.0, 30.0, 1.5), (-15.0, 45.0, 28.0, 1.0)]),
       45.0,

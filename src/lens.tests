@@ -109,7 +109,7 @@ fn Vector.is_near(self, other: Vector) -> Bool { @minus(other).dot(@minus(other)
 
 test "errors of curvature, gap and index make the lens of another design, but air stays air" {
   errors = [Errors { curvature: 0.005, gap: 0.5, index: 0.1 }, Errors { index: 0.1 }]
-  other = samples.from_radii([(40.0, 3.5, 10.0, 1.6), (0.0, 98.0, 10.0, 1.0)])
+  other = samples.from_radii([(40.0, 3.5, 10.0, 1.6), (0.0, 98.0, 11.0, 1.0)])
   flawed = leaving_flawed(samples.singlet(), errors, ray_at(3.0, 2.0))
   wanted = leaving(other, ray_at(3.0, 2.0))
   expect flawed.point.is_near(wanted.point) and flawed.direction.is_near(wanted.direction)

@@ -75,7 +75,8 @@ test "a design is afocal once its focal length is over 10^12 mm" {
 test "known lenses have their stops and f-numbers" {
   cases = [
     (samples.singlet(), 0, 10.0),
-    (samples.from_radii([(-50.0, 3.0, 10.0, 1.5), (0.0, 98.0, 11.0, 1.0)]), 0, 10.0),
+    (samples.snug_singlet(), 0, 10.0),
+    (samples.diverging(), 0, 10.0),
     (samples.double_gauss(5.4), 5, 11.053),
     (samples.double_gauss(20.0), 5, 2.984),
     (samples.double_gauss(60.0), 4, 2.248),

@@ -17,11 +17,37 @@ pub fn from_radii(rows: [(F64, F64, F64, F64)]) -> Design {
   }
 }
 
-// A plano-convex lens with a focal length of 100 mm, whose sensor is at its focal point.
-pub fn singlet() -> Design { from_radii([(50.0, 3.0, 10.0, 1.5), (0.0, 98.0, 10.0, 1.0)]) }
+// README.md's plano-convex lens, of 100 mm at f/10. Its sensor is at its focal point.
+pub fn singlet() -> Design { from_radii([(50.0, 3.0, 10.0, 1.5), (0.0, 98.0, 11.0, 1.0)]) }
 
+// The singlet with a back that is no wider than its front, so that a small decenter loses light.
+pub fn snug_singlet() -> Design { from_radii([(50.0, 3.0, 10.0, 1.5), (0.0, 98.0, 10.0, 1.0)]) }
+
+// The singlet with a concave front.
 pub fn diverging() -> Design {
-  from_radii([(-50.0, 3.0, 10.0, 1.5), (0.0, 98.0, 12.0, 1.0)])
+  from_radii([(-50.0, 3.0, 10.0, 1.5), (0.0, 98.0, 11.0, 1.0)])
+}
+
+// A singlet that is 20 mm wide, with an iris close behind it.
+pub fn singlet_with_iris(iris: Diameter) -> Design {
+  from_radii([(50.0, 3.0, 20.0, 1.5), (0.0, 10.0, 20.0, 1.0), (0.0, 88.0, iris, 1.0)])
+}
+
+// Its iris is near the focus, so a weaker lens gets less light through it.
+pub fn narrowing() -> Design {
+  from_radii([(50.0, 3.0, 20.0, 1.5), (0.0, 78.0, 20.0, 1.0), (0.0, 20.0, 1.0, 1.0)])
+}
+
+// A glass rod with a rounded end, which focuses inside the glass. It has no second surface, so it
+// loses none of the light that it takes.
+pub fn rod(radius: F64 = 50.0) -> Design { from_radii([(radius, 150.0, 10.0, 1.5)]) }
+
+// One surface that is a whole hemisphere, so it bulges beyond its rim at any slant.
+pub fn dome() -> Design { from_radii([(5.0, 14.0, 10.0, 1.8)]) }
+
+// Level rays arrive out to a height of 10 / 1.5, are reflected out to 8, and are blocked out to 10.
+pub fn reflecting() -> Design {
+  from_radii([(0.0, 10.0, 20.0, 1.5), (-10.0, 5.0, 16.0, 1.0)])
 }
 
 pub fn window() -> Design { from_radii([(0.0, 3.0, 10.0, 1.5), (0.0, 50.0, 20.0, 1.0)]) }
@@ -36,6 +62,20 @@ pub fn triplet() -> Design {
     (79.6836, 2.952076, 15.0, 1.6226),
     (-18.39533, 42.20778, 15.0, 1.0),
   ])
+}
+
+// The triplet with an iris of this width as its surface 4. At 2.4 mm, that's about f/16.
+pub fn stopped_down(iris: Diameter) -> Design {
+  var surfaces = triplet().surfaces
+  surfaces.insert(4, Surface {
+    curvature: 0.0,
+    gap: surfaces[3].gap - 1.0,
+    opening: iris,
+    index: 1.0,
+  })
+
+  surfaces[3].gap = 1.0
+  Design { surfaces }
 }
 
 // The textbook double Gauss, of 100 mm. With an iris of 5.4 mm, it's at f/11.
@@ -85,24 +125,10 @@ pub fn wild(rows: [(i8, u8, u8, u8)]) -> Design {
 }
 
 // A small plan whose trials reach every verdict.
-pub fn plan(seed: Int, design: Design = singlet(), is_aimed: Bool = false) -> Plan {
+pub fn plan(seed: Int, design: Design = snug_singlet(), is_aimed: Bool = false) -> Plan {
   tolerances = List.filled(design.surfaces.size, Tolerances { curvature: 0.004, decenter: 0.4 })
   goal = Goal { max_blur: 0.003, min_light_percent: 90 }
   Plan.of(design, Beam.new(design, 40, [0.0], is_aimed), tolerances, seed, goal)
-}
-
-// The triplet with an iris of this width as its surface 4. At 2.4 mm, that's about f/16.
-pub fn stopped_down(iris: Diameter) -> Design {
-  var surfaces = triplet().surfaces
-  surfaces.insert(4, Surface {
-    curvature: 0.0,
-    gap: surfaces[3].gap - 1.0,
-    opening: iris,
-    index: 1.0,
-  })
-
-  surfaces[3].gap = 1.0
-  Design { surfaces }
 }
 
 pub fn approach(lens: Lens, stop: Int, degrees: F64) -> Approach {

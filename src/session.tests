@@ -1,7 +1,7 @@
 import ./samples
 import ./study { Report }
 
-fn job(seed: Int, design: Design = samples.singlet()) -> Job {
+fn job(seed: Int, design: Design = samples.snug_singlet()) -> Job {
   Job { call_id: seed, study: Study.new(samples.plan(seed, design), 6, 2) }
 }
 
@@ -42,7 +42,7 @@ type Step = create | release(Small) | start(Small) | cancel(Small) | batch(Small
 // replies.
 fn replies_amid(steps: [Step]) -> List<Reply> {
   var session = Session.new(), replies = List<Reply>(), left = steps
-  handle = session.create(samples.singlet())
+  handle = session.create(samples.snug_singlet())
   ours = session.start(job(7, session.design(handle)))
   while session.next_turn() is some((number, running)) {
     var work = 1000

@@ -121,7 +121,7 @@ test "it takes three arrivals to measure a blur" {
 }
 
 test "a singlet takes the light of its opening, as it looks from each angle" {
-  design = samples.from_radii([(50.0, 3.0, 10.0, 1.5), (0.0, 98.0, 11.0, 1.0)])
+  design = samples.singlet()
   light = measure(design, Beam.new(design, 256, [0.0, 5.0], each(false, true))).light_by_angle
   expect light[0].is_near(78.54, 0.005) and light[1].is_near(78.24, 0.005)
 }
@@ -145,7 +145,7 @@ fn expect_within(percent: F64, found: [F64], wanted: [F64]) {
   for i, value in wanted { expect found[i].is_near(value, value * percent / 100.0) }
 }
 
-// The numbers in the next four tests are the owner's, from fine grids of rays.
+// The expected numbers were worked out separately, from fine grids of rays.
 test "an aimed beam measures a double Gauss at f/11" {
   found = aimed(samples.double_gauss(5.4), [0.0, 10.0, 14.0])
   expect found.rays.launched == 768 and found.arrived_by_angle.all(arrived => arrived >= 205)
@@ -154,6 +154,7 @@ test "an aimed beam measures a double Gauss at f/11" {
   expect_within(2.0, [found.at_best_focus?.blur else panic("there is no focus")], [0.00363])
 }
 
+// The expected numbers were worked out separately, from fine grids of rays.
 test "an aimed beam measures corners that other openings cut off" {
   design = samples.double_gauss(20.0)
   found = aimed(design, [0.0, 20.0], 10_000)
@@ -164,6 +165,7 @@ test "an aimed beam measures corners that other openings cut off" {
   expect dark.light_by_angle == [0.0] and dark.at_sensor is none and dark.at_best_focus is none
 }
 
+// The expected numbers were worked out separately, from fine grids of rays.
 test "an aimed beam measures a fisheye, and weighs each angle as the wide beam would" {
   angles: FieldAngles = [0.0, 40.0, 80.0]
   found = aimed(samples.fisheye(3.0), angles)
@@ -175,6 +177,7 @@ test "an aimed beam measures a fisheye, and weighs each angle as the wide beam w
   expect_within(0.5, [sensor(aimed(samples.fisheye(3.0), angles, 10_000)).blur], [1.019])
 }
 
+// The expected numbers were worked out separately, from fine grids of rays.
 test "a ring of light around the central patch is measured, with or without aim" {
   design = samples.ringed(1.0, 29.0)
   found = measure(design, Beam.new(design, 10_000, [0.0], each(false, true)))
@@ -202,7 +205,7 @@ test "aiming measures what a far finer wide beam does" {
 
 test "an angle that uses the wide beam keeps its weight beside one that is aimed" {
   // A level light fills the dome's whole beam, and a steep one two thirds of it.
-  dome = samples.from_radii([(5.0, 14.0, 10.0, 1.8)])
+  dome = samples.dome()
   angles: FieldAngles = [0.0, 70.0]
   bundles = Beam.new(dome, 3, angles, is_aimed: true).shine_through(Lens.new(dome)).bundles
   expect bundles[0].coverage == 1.0 and bundles[1].coverage < 0.7

@@ -26,16 +26,18 @@ test "the one surface that can be wrong comes first, and the rest keep their ord
 }
 
 test "a flaw's growth is the blur that its worse direction adds" {
-  design = samples.from_radii([(50.0, 1.0, 10.0, 1.5)])
-  worse = samples.from_radii([(40.0, 1.0, 10.0, 1.5)])
+  design = samples.rod()
+  worse = samples.rod(40.0)
   plan = plan_for(design, [Tolerances { curvature: 0.005 }])
   added = plan_for(worse, [Tolerances {}]).nominal_blur - plan.nominal_blur
   expect ranked(plan)[0].blur_growth.is_near(added, 1e-12) and added > 1e-4
 }
 
 test "a surface that can shut out the light comes before one that only blurs" {
-  ranking =
-    ranked(plan_for(samples.singlet(), [Tolerances { tilt: 2.0 }, Tolerances { decenter: 5.0 }]))
+  ranking = ranked(plan_for(samples.snug_singlet(), [
+    Tolerances { tilt: 2.0 },
+    Tolerances { decenter: 5.0 },
+  ]))
   expect ranking[0]
     is Sensitivity { surface: 1, ruins_lens: true, worst_flaw: some(:decenter_x), .. }
   expect not ranking[1].ruins_lens and ranking[1].blur_growth > ranking[0].blur_growth
@@ -156,8 +158,7 @@ test "an iris can be off center though it lies beyond a focus" {
 }
 
 test "an aimed ranking follows a pinhole that moves by a hundred times its width" {
-  design =
-    samples.from_radii([(50.0, 3.0, 20.0, 1.5), (0.0, 10.0, 20.0, 1.0), (0.0, 88.0, 0.01, 1.0)])
+  design = samples.singlet_with_iris(0.01)
   tolerances = List.filled(3, Tolerances { decenter: 1.0 })
   goal = Goal { max_blur: 1.0, min_light_percent: 99 }
   plan = Plan.of(design, Beam.new(design, 40, [0.0, 5.0], is_aimed: true), tolerances, 1, goal)

@@ -34,10 +34,10 @@ test "a lens whose focus has only moved is refocused, and passes" {
 test "the share that pass is the share of errors that are small enough" {
   // A single surface blurs more as it curves more. This limit is the blur with half the tolerance
   // added, so three quarters of the errors are within it.
-  halfway = samples.from_radii([(1.0 / 0.022, 1.0, 10.0, 1.5)])
+  halfway = samples.rod(1.0 / 0.022)
   limit = plan_for(halfway, Tolerances {}, within(1.0)).nominal_blur
   tolerances = Tolerances { curvature: 0.004 }
-  found = verdicts(samples.from_radii([(50.0, 1.0, 10.0, 1.5)]), tolerances, within(limit))
+  found = verdicts(samples.rod(), tolerances, within(limit))
   for number, verdict in found {
     expect (verdict is :passed) == (tolerance.draw([tolerances], 1, number)[0].curvature < 0.002)
   }
@@ -45,15 +45,17 @@ test "the share that pass is the share of errors that are small enough" {
 
 test "a lens that loses its light doesn't pass, however sharp it is" {
   sloppy = Tolerances { decenter: 6.0 }
-  expect verdicts(samples.singlet(), sloppy, within(1.0)).count(verdict => verdict is :too_dark)
+  expect verdicts(samples.snug_singlet(), sloppy, within(1.0))
+      .count(verdict => verdict is :too_dark)
     > 90
 
   any_light = Goal { max_blur: 1.0, min_light_percent: 0 }
-  expect verdicts(samples.singlet(), sloppy, any_light).count(verdict => verdict is :passed) > 50
+  expect verdicts(samples.snug_singlet(), sloppy, any_light).count(verdict => verdict is :passed)
+    > 50
 }
 
 test "a lens that comes out diverging doesn't pass, whatever blur is allowed" {
-  weak = samples.from_radii([(1000.0, 1.0, 10.0, 1.5)])
+  weak = samples.rod(1000.0)
   tolerances = Tolerances { curvature: 0.01 }
   for number, verdict in verdicts(weak, tolerances, within(1e9)) {
     is_converging = tolerance.draw([tolerances], 1, number)[0].curvature > -0.001
@@ -71,7 +73,7 @@ fn is_dark_with(plan: Plan, angle: Int, arrived: Int) -> Bool {
 }
 
 test "a lens is too dark if any one angle is, and just enough light will do" {
-  design = samples.from_radii([(50.0, 150.0, 10.0, 1.5)])
+  design = samples.rod()
   plan = Plan.of(design, Beam.new(design, 40, [0.0, 2.0]), [Tolerances {}], 1, within(1.0))
   (angle, arrived) = (each(0, 1), each(35, 36))
   expect is_dark_with(plan, angle, arrived) == (arrived == 35)
@@ -79,14 +81,14 @@ test "a lens is too dark if any one angle is, and just enough light will do" {
 
 test "rounding doesn't fail a lens that has just the light that was asked for" {
   (percent, degrees) = (each(3..100), each(0.0, 7.0))
-  design = samples.from_radii([(50.0, 150.0, 10.0, 1.5)])
+  design = samples.rod()
   goal = Goal { max_blur: 1.0, min_light_percent: percent }
   plan = Plan.of(design, Beam.new(design, 100, [degrees]), [Tolerances {}], 1, goal)
   expect not is_dark_with(plan, 0, percent)
 }
 
 test "a lens that has only moved sideways is as bright and as blurred as its design" {
-  design = samples.from_radii([(50.0, 150.0, 10.0, 1.5)])
+  design = samples.rod()
   blur = plan_for(design, Tolerances {}, within(1.0)).nominal_blur
   moved = Tolerances { decenter: each(0.5, 1.0) }
   expect verdicts(design, moved, within(blur * 0.95)).count(verdict => verdict is :passed) == 0
@@ -105,7 +107,7 @@ test "an iris that is a little off center doesn't make a lens too dark" {
 }
 
 test "an imagined lens may pass with fewer arrivals than its design needs" {
-  plan = plan_for(samples.singlet(), Tolerances { decenter: 0.4 }, within(1.0))
+  plan = plan_for(samples.snug_singlet(), Tolerances { decenter: 0.4 }, within(1.0))
   trials = List.filled_by(100, number => plan.run_trial(number))
   expect trials.any(one => one.verdict is :passed and one.rays.arrived < 40)
 }
@@ -117,8 +119,7 @@ fn narrowing(
   rays: beam.RaysPerAngle,
   is_aimed: Bool,
 ) -> Plan {
-  design =
-    samples.from_radii([(50.0, 3.0, 20.0, 1.5), (0.0, 78.0, 20.0, 1.0), (0.0, 20.0, 1.0, 1.0)])
+  design = samples.narrowing()
   tolerances: List<Tolerances> = [front, Tolerances {}, Tolerances {}]
   goal = Goal { max_blur: 1.0, min_light_percent }
   Plan.of(design, Beam.new(design, rays, [0.0], is_aimed), tolerances, 1, goal)
@@ -211,7 +212,7 @@ fn expect_judged_by_area(design: Design, errors: Errors, degrees: F64, kept: F64
 test "a tilted lens is too dark when it faces too little of the light" (tilt: i8, slant: i8) {
   (tilt_y, degrees) = (10.0 * F64(tilt) / 128.0, 70.0 * F64(slant) / 128.0)
   kept = (degrees - tilt_y).to_radians().cos() / degrees.to_radians().cos()
-  design = samples.from_radii([(50.0, 150.0, 10.0, 1.5)])
+  design = samples.rod()
   expect_judged_by_area(design, Errors { tilt_y }, degrees, kept, each(false, true))
 }
 
@@ -222,7 +223,7 @@ test "a dome is too dark when its silhouette has shrunk, however its beam has" (
   // The error makes it a smaller hemisphere, whose silhouette keeps its shape.
   curvature = 0.1 * F64(bend) / 255.0
   kept = (0.2 / (0.2 + curvature)).powi(2)
-  design = samples.from_radii([(5.0, 14.0, 10.0, 1.8)])
+  design = samples.dome()
   expect_judged_by_area(
     design,
     Errors { curvature },
@@ -247,7 +248,7 @@ test "a lens that loses next to no light is never too dark, whatever is asked fo
 
 test "asking for all the light lets a lens lose half a percent, and 99 means 99" {
   (min_light_percent, enough) = each((100, 995), (99, 990))
-  design = samples.from_radii([(50.0, 150.0, 10.0, 1.5)])
+  design = samples.rod()
   beam = Beam.new(design, 1000, [0.0], each(false, true))
   plan = Plan.of(design, beam, [Tolerances {}], 1, Goal { max_blur: 1.0, min_light_percent })
   arrived = each(enough - 1, enough)
