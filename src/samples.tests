@@ -1,11 +1,11 @@
-// Designs that several modules' tests use.
+// Designs, plans and grids that several modules' tests use.
 import ./approach { Approach }
-import ./beam { Beam }
+import ./beam { Beam, FieldAngles, RaysPerAngle }
 import ./design { Design, Diameter, Surface }
 import ./lens { Lens }
 import ./outline { Outline }
 import ./tolerance { Tolerances }
-import ./trial { Goal, Plan }
+import ./trial { BlurLimit, Goal, Percent, Plan }
 import ./vector { Point, Vector }
 
 // Makes a design from rows of radius, gap, opening and index. A radius of 0 stands for flat.
@@ -124,11 +124,38 @@ pub fn wild(rows: [(i8, u8, u8, u8)]) -> Design {
   }))
 }
 
+// Plans a study. As in a call, a single entry of `tolerances` is for every surface.
+pub fn plan(
+  design: Design,
+  tolerances: [Tolerances],
+  rays: RaysPerAngle,
+  is_aimed: Bool,
+  angles: FieldAngles = [0.0],
+  max_blur: BlurLimit = 1.0,
+  min_light_percent: Percent = 90,
+  seed: Int = 1,
+) -> Plan {
+  by_surface = if tolerances is [shared] {
+    List.filled(design.surfaces.size, shared)
+  } else {
+    copy tolerances
+  }
+
+  goal = Goal { max_blur, min_light_percent }
+  Plan.of(design, Beam.new(design, rays, angles, is_aimed), by_surface, seed, goal)
+}
+
 // A small plan whose trials reach every verdict.
-pub fn plan(seed: Int, design: Design = snug_singlet(), is_aimed: Bool = false) -> Plan {
-  tolerances = List.filled(design.surfaces.size, Tolerances { curvature: 0.004, decenter: 0.4 })
-  goal = Goal { max_blur: 0.003, min_light_percent: 90 }
-  Plan.of(design, Beam.new(design, 40, [0.0], is_aimed), tolerances, seed, goal)
+pub fn mixed_plan(seed: Int, design: Design = snug_singlet()) -> Plan {
+  plan(design, [sloppy], rays: 40, is_aimed: false, max_blur: 0.003, seed: seed)
+}
+
+// With these, some snug singlets are too dark, and some have a blur of over 0.003.
+pub const sloppy: Tolerances = Tolerances { curvature: 0.004, decenter: 0.4 }
+
+// Returns tolerances by which every surface is perfect, but for this one.
+pub fn only_at(design: Design, surface: Int, limits: Tolerances) -> List<Tolerances> {
+  List.filled_by(design.surfaces.size, i => if i == surface { limits } else { Tolerances {} })
 }
 
 pub fn approach(lens: Lens, stop: Int, degrees: F64) -> Approach {

@@ -2,7 +2,7 @@ import ./samples
 import ./study { Report }
 
 fn job(seed: Int, design: Design = samples.snug_singlet()) -> Job {
-  Job { call_id: seed, study: Study.new(samples.plan(seed, design), 6, 2) }
+  Job { call_id: seed, study: Study.new(samples.mixed_plan(seed, design), 6, 2) }
 }
 
 fn Session.turns(edit self, count: Size) -> List<Int> {

@@ -13,13 +13,13 @@ fn reports(take study: Study, batches: [Int]) -> List<Report> {
 }
 
 test "reports come at each multiple, and at the end" {
-  found = reports(Study.new(samples.plan(1), 25, 10), [each(0, 100, 1_000_000)])
+  found = reports(Study.new(samples.mixed_plan(1), 25, 10), [each(0, 100, 1_000_000)])
   expect found.map(report => report.tried) == [10, 20, 25]
   expect found.map(report => report.rays.launched) == [400, 800, 1000]
 }
 
 test "a study counts what its trials find, one by one" {
-  plan = samples.plan(1)
+  plan = samples.mixed_plan(1)
   trials = List.filled_by(60, number => plan.run_trial(number))
   [report] = reports(Study.new(plan, 60, 60), [100]) else panic("expected one report")
   expect report.passed == trials.count(trial => trial.verdict is :passed)
@@ -30,13 +30,13 @@ test "a study counts what its trials find, one by one" {
 }
 
 test "the sizes of the batches make no difference" (seed: Int, batches: [u8; 4]) {
-  study = Study.new(samples.plan(seed), 12, 5)
+  study = Study.new(samples.mixed_plan(seed), 12, 5)
   expect reports(study, batches.map(size => Int(size))) == reports(study, [1_000_000])
 }
 
 test "a batch stops once it has done its work" {
   // A trial sends 40 rays through 2 surfaces.
-  study = Study.new(samples.plan(1), 25, 25)
+  study = Study.new(samples.mixed_plan(1), 25, 25)
   expect not study.advanced(3 * 80).is_ranking_due()
 
   surveyed = study.advanced(1_000_000)
@@ -44,7 +44,8 @@ test "a batch stops once it has done its work" {
 }
 
 test "the rays that find an aim count as work, but not as launched" {
-  study = Study.new(samples.plan(1, is_aimed: true), 25, 25).advanced(1_000_000)
+  plan = samples.plan(samples.snug_singlet(), [samples.sloppy], rays: 40, is_aimed: true)
+  study = Study.new(plan, 25, 25).advanced(1_000_000)
   report = study.advanced(3 * 80).report()
   expect report.tried == 1 and report.rays.launched == 40
 }

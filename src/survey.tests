@@ -1,13 +1,21 @@
-import ./beam { Beam, RaysPerAngle }
+import ./beam { RaysPerAngle }
 import ./design { Design }
 import ./samples
 import ./spot
 import ./tolerance { Tolerances }
-import ./trial { Goal }
 
-fn plan_for(design: Design, tolerances: List<Tolerances>, max_blur: F64 = 1.0) -> Plan {
-  goal = Goal { max_blur, min_light_percent: 80 }
-  Plan.of(design, Beam.new(design, 170, [0.0]), tolerances, 1, goal)
+// About a quarter of the wide beam gets through the triplet, so it needs this many rays.
+const triplet_rays = 170
+
+fn triplet_plan(tolerances: [Tolerances]) -> Plan {
+  samples.plan(
+    samples.triplet(),
+    tolerances,
+    triplet_rays,
+    is_aimed: false,
+    max_blur: 0.006,
+    min_light_percent: 80,
+  )
 }
 
 fn ranked(plan: Plan) -> List<Sensitivity> {
@@ -18,39 +26,38 @@ fn ranked(plan: Plan) -> List<Sensitivity> {
 
 test "the one surface that can be wrong comes first, and the rest keep their order" {
   sloppy = each(0..6)
-  tolerances = List.filled_by(6, i => Tolerances { tilt: if i == sloppy { 0.5 } else { 0.0 } })
-  ranking = ranked(plan_for(samples.triplet(), tolerances))
+  tolerances = samples.only_at(samples.triplet(), sloppy, Tolerances { tilt: 0.5 })
+  ranking = ranked(triplet_plan(tolerances))
   expect ranking[0].surface == sloppy and ranking[0].worst_flaw is some(:tilt_x | :tilt_y)
   expect ranking[1..].all(entry => entry.blur_growth == 0.0 and entry.worst_flaw is none)
   expect ranking[1..].map(entry => entry.surface).is_sorted()
 }
 
 test "a flaw's growth is the blur that its worse direction adds" {
-  design = samples.rod()
-  worse = samples.rod(40.0)
-  plan = plan_for(design, [Tolerances { curvature: 0.005 }])
-  added = plan_for(worse, [Tolerances {}]).nominal_blur - plan.nominal_blur
+  plan = samples.plan(samples.rod(), [Tolerances { curvature: 0.005 }], rays: 170, is_aimed: false)
+  worse = samples.plan(samples.rod(40.0), [Tolerances {}], rays: 170, is_aimed: false)
+  added = worse.nominal_blur - plan.nominal_blur
   expect ranked(plan)[0].blur_growth.is_near(added, 1e-12) and added > 1e-4
 }
 
 test "a surface that can shut out the light comes before one that only blurs" {
-  ranking = ranked(plan_for(samples.snug_singlet(), [
-    Tolerances { tilt: 2.0 },
-    Tolerances { decenter: 5.0 },
-  ]))
+  tolerances = [Tolerances { tilt: 2.0 }, Tolerances { decenter: 5.0 }]
+  design = samples.snug_singlet()
+  ranking =
+    ranked(samples.plan(design, tolerances, rays: 170, is_aimed: false, min_light_percent: 80))
   expect ranking[0]
     is Sensitivity { surface: 1, ruins_lens: true, worst_flaw: some(:decenter_x), .. }
   expect not ranking[1].ruins_lens and ranking[1].blur_growth > ranking[0].blur_growth
 }
 
 fn passes(tolerances: List<Tolerances>) -> Int {
-  plan = plan_for(samples.triplet(), tolerances, 0.006)
+  plan = triplet_plan(tolerances)
   List.filled_by(150, number => plan.run_trial(number)).count(trial => trial.verdict is :passed)
 }
 
 test "care with the first in the ranking saves more lenses than care with the last" {
   usual = List.filled(6, Tolerances { curvature: 0.0002, decenter: 0.05, tilt: 0.1 })
-  ranking = ranked(plan_for(samples.triplet(), usual))
+  ranking = ranked(triplet_plan(usual))
   var first_perfect = copy usual, last_perfect = copy usual
   first_perfect[ranking[0].surface] = Tolerances {}
   last_perfect[ranking[5].surface] = Tolerances {}
@@ -75,7 +82,7 @@ test "a ranking agrees with editing the design by hand" (rows: [(u8, u8, u8); 6]
     Tolerances { curvature: F64(curvature) / 4e5, gap: F64(gap) / 1e3, index: F64(index) / 2e4 }
   })
 
-  plan = plan_for(samples.triplet(), tolerances)
+  plan = triplet_plan(tolerances)
   ranking = ranked(plan)
   expect ranking.map(entry => entry.surface).sorted() == [0, 1, 2, 3, 4, 5]
   expect ranking.map(entry => -entry.blur_growth).is_sorted()
@@ -98,9 +105,14 @@ test "any design that has a plan can be ranked" (
   limits: Tolerances,
   angle: beam.FieldAngle,
 ) {
-  design = samples.wild(rows)
-  goal = Goal { max_blur: 1.0, min_light_percent: 0 }
-  plan = Plan.of(design, Beam.new(design, 200, [angle]), [limits, limits], 1, goal) catch _ {
+  plan = samples.plan(
+    samples.wild(rows),
+    [limits],
+    rays: 200,
+    is_aimed: false,
+    angles: [angle],
+    min_light_percent: 0,
+  ) catch _ {
     return
   }
 
@@ -112,9 +124,9 @@ test "any design that has a plan can be ranked" (
 test "a cover glass that is wider than the light needs can be off center at no cost" {
   cover = samples.from_radii([(0.0, 1.0, 20.0, 1.5), (0.0, 1.0, 20.0, 1.0)])
   design = Design { surfaces: cover.surfaces + samples.triplet().surfaces }
-  tolerances = List.filled_by(8, i => Tolerances { decenter: if i == 0 { 1.0 } else { 0.0 } })
-  expect ranked(plan_for(design, tolerances))
-    .all(entry => not entry.ruins_lens and entry.blur_growth < 1e-12)
+  tolerances = samples.only_at(design, 0, Tolerances { decenter: 1.0 })
+  plan = samples.plan(design, tolerances, triplet_rays, is_aimed: false, min_light_percent: 80)
+  expect ranked(plan).all(entry => not entry.ruins_lens and entry.blur_growth < 1e-12)
 }
 
 // Expects that surface 2, an iris, can be this far off center with no lens lost.
@@ -125,10 +137,8 @@ fn expect_harmless_iris(
   decenter: F64,
 ) {
   design = samples.from_radii(rows)
-  tolerances =
-    List.filled_by(rows.size, i => Tolerances { decenter: if i == 2 { decenter } else { 0.0 } })
-  goal = Goal { max_blur: 1.0, min_light_percent: 95 }
-  plan = Plan.of(design, Beam.new(design, rays, [0.0]), tolerances, 1, goal)
+  tolerances = samples.only_at(design, 2, Tolerances { decenter })
+  plan = samples.plan(design, tolerances, rays, is_aimed: false, min_light_percent: 95)
   expect spot.measure(design, plan.beam).arrived_by_angle == [arrived]
 
   verdicts = List.filled_by(1000, number => plan.run_trial(number).verdict)
@@ -158,9 +168,13 @@ test "an iris can be off center though it lies beyond a focus" {
 }
 
 test "an aimed ranking follows a pinhole that moves by a hundred times its width" {
-  design = samples.singlet_with_iris(0.01)
-  tolerances = List.filled(3, Tolerances { decenter: 1.0 })
-  goal = Goal { max_blur: 1.0, min_light_percent: 99 }
-  plan = Plan.of(design, Beam.new(design, 40, [0.0, 5.0], is_aimed: true), tolerances, 1, goal)
+  plan = samples.plan(
+    samples.singlet_with_iris(0.01),
+    [Tolerances { decenter: 1.0 }],
+    rays: 40,
+    is_aimed: true,
+    angles: [0.0, 5.0],
+    min_light_percent: 99,
+  )
   expect ranked(plan).all(entry => not entry.ruins_lens)
 }

@@ -1,33 +1,50 @@
 import ./samples
 
-fn plan_for(design: Design, each_surface: Tolerances, goal: Goal) -> Plan {
-  tolerances = List.filled(design.surfaces.size, each_surface)
-  Plan.of(design, Beam.new(design, 40, [0.0]), tolerances, 1, goal)
-}
-
-fn verdicts(design: Design, each_surface: Tolerances, goal: Goal) -> List<Verdict> {
-  plan = plan_for(design, each_surface, goal)
+// Returns the verdicts on 100 lenses, which get as few unaimed rays as a study can have.
+fn verdicts(
+  design: Design,
+  each_surface: Tolerances,
+  max_blur: BlurLimit,
+  min_light_percent: Percent = 90,
+) -> List<Verdict> {
+  plan = samples.plan(
+    design,
+    [each_surface],
+    rays: 40,
+    is_aimed: false,
+    max_blur: max_blur,
+    min_light_percent: min_light_percent,
+  )
   List.filled_by(100, number => plan.run_trial(number).verdict)
 }
 
-fn within(max_blur: BlurLimit) -> Goal { Goal { max_blur, min_light_percent: 90 } }
+// Returns the blur of a design in the rays that `verdicts` uses.
+fn blur_of(design: Design) -> F64 {
+  samples.plan(design, [Tolerances {}], rays: 40, is_aimed: false).nominal_blur
+}
 
 test "a design with no focus has no plan" {
   design = each(samples.window(), samples.diverging())
-  expect plan_for(design, Tolerances {}, within(1e9)) fails :no_focus
+  expect samples.plan(
+    design,
+    [Tolerances {}],
+    rays: 40,
+    is_aimed: false,
+    max_blur: 1e9,
+  ) fails :no_focus
 }
 
 test "with no errors, a lens passes if the design's own blur is within the limit" {
   design = samples.singlet()
-  blur = plan_for(design, Tolerances {}, within(1.0)).nominal_blur
-  expect verdicts(design, Tolerances {}, within(blur)).all(verdict => verdict is :passed)
-  expect verdicts(design, Tolerances {}, within(blur * 0.999))
+  blur = blur_of(design)
+  expect verdicts(design, Tolerances {}, max_blur: blur).all(verdict => verdict is :passed)
+  expect verdicts(design, Tolerances {}, max_blur: blur * 0.999)
     .all(verdict => verdict is :too_blurred)
 }
 
 test "a lens whose focus has only moved is refocused, and passes" {
   // This moves the focus by up to 5 mm, which would blur a fixed sensor by 0.17 mm.
-  found = verdicts(samples.singlet(), Tolerances { curvature: 0.0005 }, within(0.004))
+  found = verdicts(samples.singlet(), Tolerances { curvature: 0.0005 }, max_blur: 0.004)
   expect found.all(verdict => verdict is :passed)
 }
 
@@ -35,9 +52,9 @@ test "the share that pass is the share of errors that are small enough" {
   // A single surface blurs more as it curves more. This limit is the blur with half the tolerance
   // added, so three quarters of the errors are within it.
   halfway = samples.rod(1.0 / 0.022)
-  limit = plan_for(halfway, Tolerances {}, within(1.0)).nominal_blur
+  limit = blur_of(halfway)
   tolerances = Tolerances { curvature: 0.004 }
-  found = verdicts(samples.rod(), tolerances, within(limit))
+  found = verdicts(samples.rod(), tolerances, max_blur: limit)
   for number, verdict in found {
     expect (verdict is :passed) == (tolerance.draw([tolerances], 1, number)[0].curvature < 0.002)
   }
@@ -45,19 +62,18 @@ test "the share that pass is the share of errors that are small enough" {
 
 test "a lens that loses its light doesn't pass, however sharp it is" {
   sloppy = Tolerances { decenter: 6.0 }
-  expect verdicts(samples.snug_singlet(), sloppy, within(1.0))
+  expect verdicts(samples.snug_singlet(), sloppy, max_blur: 1.0)
       .count(verdict => verdict is :too_dark)
     > 90
 
-  any_light = Goal { max_blur: 1.0, min_light_percent: 0 }
-  expect verdicts(samples.snug_singlet(), sloppy, any_light).count(verdict => verdict is :passed)
-    > 50
+  in_any_light = verdicts(samples.snug_singlet(), sloppy, max_blur: 1.0, min_light_percent: 0)
+  expect in_any_light.count(verdict => verdict is :passed) > 50
 }
 
 test "a lens that comes out diverging doesn't pass, whatever blur is allowed" {
   weak = samples.rod(1000.0)
   tolerances = Tolerances { curvature: 0.01 }
-  for number, verdict in verdicts(weak, tolerances, within(1e9)) {
+  for number, verdict in verdicts(weak, tolerances, max_blur: 1e9) {
     is_converging = tolerance.draw([tolerances], 1, number)[0].curvature > -0.001
     expect verdict == if is_converging { :passed } else { :too_blurred }
   }
@@ -73,33 +89,43 @@ fn is_dark_with(plan: Plan, angle: Int, arrived: Int) -> Bool {
 }
 
 test "a lens is too dark if any one angle is, and just enough light will do" {
-  design = samples.rod()
-  plan = Plan.of(design, Beam.new(design, 40, [0.0, 2.0]), [Tolerances {}], 1, within(1.0))
+  plan = samples.plan(samples.rod(), [Tolerances {}], rays: 40, is_aimed: false, angles: [0.0, 2.0])
   (angle, arrived) = (each(0, 1), each(35, 36))
   expect is_dark_with(plan, angle, arrived) == (arrived == 35)
 }
 
 test "rounding doesn't fail a lens that has just the light that was asked for" {
   (percent, degrees) = (each(3..100), each(0.0, 7.0))
-  design = samples.rod()
-  goal = Goal { max_blur: 1.0, min_light_percent: percent }
-  plan = Plan.of(design, Beam.new(design, 100, [degrees]), [Tolerances {}], 1, goal)
+  plan = samples.plan(
+    samples.rod(),
+    [Tolerances {}],
+    rays: 100,
+    is_aimed: false,
+    angles: [degrees],
+    min_light_percent: percent,
+  )
   expect not is_dark_with(plan, 0, percent)
 }
 
 test "a lens that has only moved sideways is as bright and as blurred as its design" {
   design = samples.rod()
-  blur = plan_for(design, Tolerances {}, within(1.0)).nominal_blur
+  blur = blur_of(design)
   moved = Tolerances { decenter: each(0.5, 1.0) }
-  expect verdicts(design, moved, within(blur * 0.95)).count(verdict => verdict is :passed) == 0
-  expect verdicts(design, moved, within(blur * 1.05)).count(verdict => verdict is :passed) == 100
+  expect verdicts(design, moved, max_blur: blur * 0.95).count(verdict => verdict is :passed) == 0
+  expect verdicts(design, moved, max_blur: blur * 1.05).count(verdict => verdict is :passed) == 100
 }
 
 test "an iris that is a little off center doesn't make a lens too dark" {
   design = samples.stopped_down(2.4)
-  tolerances = List.filled_by(7, i => Tolerances { decenter: if i == 4 { 0.05 } else { 0.0 } })
-  goal = Goal { max_blur: 1.0, min_light_percent: 100 }  // Not one ray may be lost.
-  plan = Plan.of(design, Beam.new(design, 1550, [0.0, 14.0, 20.0]), tolerances, 1, goal)
+  tolerances = samples.only_at(design, 4, Tolerances { decenter: 0.05 })
+  plan = samples.plan(
+    design,
+    tolerances,
+    rays: 1550,
+    is_aimed: false,
+    angles: [0.0, 14.0, 20.0],
+    min_light_percent: 100,  // Not one ray may be lost.
+  )
   expect List
       .filled_by(100, number => plan.run_trial(number))
       .count(one => one.verdict is :too_dark)
@@ -107,26 +133,25 @@ test "an iris that is a little off center doesn't make a lens too dark" {
 }
 
 test "an imagined lens may pass with fewer arrivals than its design needs" {
-  plan = plan_for(samples.snug_singlet(), Tolerances { decenter: 0.4 }, within(1.0))
+  plan =
+    samples.plan(samples.snug_singlet(), [Tolerances { decenter: 0.4 }], rays: 40, is_aimed: false)
   trials = List.filled_by(100, number => plan.run_trial(number))
   expect trials.any(one => one.verdict is :passed and one.rays.arrived < 40)
 }
 
-// Its iris is near the focus, so a weaker lens gets less light through it.
-fn narrowing(
+fn narrowing_plan(
   front: Tolerances,
   min_light_percent: Percent,
   rays: beam.RaysPerAngle,
   is_aimed: Bool,
 ) -> Plan {
   design = samples.narrowing()
-  tolerances: List<Tolerances> = [front, Tolerances {}, Tolerances {}]
-  goal = Goal { max_blur: 1.0, min_light_percent }
-  Plan.of(design, Beam.new(design, rays, [0.0], is_aimed), tolerances, 1, goal)
+  tolerances = samples.only_at(design, 0, front)
+  samples.plan(design, tolerances, rays, is_aimed, min_light_percent: min_light_percent)
 }
 
 test "a lens whose errors narrow its beam is too dark, though every aimed ray arrives" {
-  plan = narrowing(Tolerances { curvature: 0.001 }, 90, 256, is_aimed: true)
+  plan = narrowing_plan(Tolerances { curvature: 0.001 }, 90, 256, is_aimed: true)
   expect plan.nominal_light[0].is_near(19.7, 0.1)
   for number in 0..200 {
     // The beam that fits the iris is this share of the design's, paraxially.
@@ -141,17 +166,18 @@ test "a lens whose errors narrow its beam is too dark, though every aimed ray ar
 }
 
 test "a perfect lens keeps all of its aimed light" {
-  expect narrowing(Tolerances {}, 100, 256, is_aimed: true).run_trial(each(0..5)).verdict == :passed
+  expect narrowing_plan(Tolerances {}, 100, 256, is_aimed: true).run_trial(each(0..5)).verdict
+    == :passed
 }
 
 test "a seed imagines the same lenses, with or without aim" (number: u16) {
   sloppy = Tolerances { curvature: 0.001, gap: 1.0, index: 0.1, decenter: 1.0, tilt: 1.0 }
-  expect narrowing(sloppy, 90, 40, is_aimed: true).imagine(number)
-    == narrowing(sloppy, 90, 1000, is_aimed: false).imagine(number)
+  expect narrowing_plan(sloppy, 90, 40, is_aimed: true).imagine(number)
+    == narrowing_plan(sloppy, 90, 1000, is_aimed: false).imagine(number)
 }
 
 test "an aimed lens with under three arrivals is too dark, even if no light is asked for" {
-  plan = narrowing(Tolerances {}, 0, 40, is_aimed: true)
+  plan = narrowing_plan(Tolerances {}, 0, 40, is_aimed: true)
   arrived = each(2, 3)
   expect is_dark_with(plan, 0, arrived) == (arrived == 2)
 }
@@ -164,8 +190,8 @@ test "a lens that can't be aimed at doesn't pass by the luck of a few rays" {
     (-30.6, 12.26, 29.7, 1.0),
     (-30.3, 6.5, 2.08, 1.784),
   ])
-  tolerances = List.filled(3, Tolerances { curvature: 0.003, gap: 0.5, decenter: 0.2, tilt: 1.0 })
-  plan = Plan.of(design, Beam.new(design, 256, [19.9], is_aimed: true), tolerances, 1, within(1e9))
+  sloppy = Tolerances { curvature: 0.003, gap: 0.5, decenter: 0.2, tilt: 1.0 }
+  plan = samples.plan(design, [sloppy], rays: 256, is_aimed: true, angles: [19.9], max_blur: 1e9)
   fine = Beam { ..plan.beam, points: samples.grid(250), is_aimed: false }
   whole = fine.shine_through(Lens.new(design)).bundles[0].light()
 
@@ -184,7 +210,7 @@ test "a lens that can't be aimed at doesn't pass by the luck of a few rays" {
 test "a few rays of the wide beam will do, if they show plenty of light" {
   // The design's light is that of 2.5 of these rays. 8 count as 2.3, and 7 as 1.7.
   (percent, arrived) = (each(0, 90), each(3, 7, 8))
-  plan = narrowing(Tolerances {}, percent, 40, is_aimed: true)
+  plan = narrowing_plan(Tolerances {}, percent, 40, is_aimed: true)
   lens = Lens.new(plan.design)
   var arrivals = plan.beam.shine_through(lens).bundles[0].arrivals
   arrivals.truncate(arrived)
@@ -240,17 +266,27 @@ test "a lens that loses next to no light is never too dark, whatever is asked fo
   min_light_percent: Percent,
 ) {
   design = samples.double_gauss(0.5 + F64(iris) / 25.0)
-  tolerances = List.filled_by(11, i => Tolerances { decenter: if i == 5 { 0.02 } else { 0.0 } })
-  beam = Beam.new(design, 2000, [14.0 * F64(slant) / 128.0], is_aimed: true)
-  plan = Plan.of(design, beam, tolerances, seed, Goal { max_blur: 1.0, min_light_percent })
+  plan = samples.plan(
+    design,
+    samples.only_at(design, 5, Tolerances { decenter: 0.02 }),
+    rays: 2000,
+    is_aimed: true,
+    angles: [14.0 * F64(slant) / 128.0],
+    min_light_percent: min_light_percent,
+    seed: seed,
+  )
   for number in 0..4 { expect plan.run_trial(number).verdict == :passed }
 }
 
 test "asking for all the light lets a lens lose half a percent, and 99 means 99" {
   (min_light_percent, enough) = each((100, 995), (99, 990))
-  design = samples.rod()
-  beam = Beam.new(design, 1000, [0.0], each(false, true))
-  plan = Plan.of(design, beam, [Tolerances {}], 1, Goal { max_blur: 1.0, min_light_percent })
+  plan = samples.plan(
+    samples.rod(),
+    [Tolerances {}],
+    rays: 1000,
+    is_aimed: each(false, true),
+    min_light_percent: min_light_percent,
+  )
   arrived = each(enough - 1, enough)
   expect is_dark_with(plan, 0, arrived) == (arrived < enough)
 }
