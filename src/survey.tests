@@ -50,6 +50,18 @@ test "a surface that can shut out the light comes before one that only blurs" {
   expect not ranking[1].ruins_lens and ranking[1].blur_growth > ranking[0].blur_growth
 }
 
+test "a surface ruins a lens that has to keep all its light only if it can cost half a percent" {
+  // A tolerance of 0.00001 can cost 0.4% of the light, and one of 0.00002 can cost 0.8%.
+  (percent, curvature, is_ruinous) =
+    each((100, 0.00001, false), (100, 0.00002, true), (99, 0.00002, false))
+  design = samples.narrowing()
+  tolerances = samples.only_at(design, 0, Tolerances { curvature })
+  plan = samples.plan(design, tolerances, rays: 2000, is_aimed: true, min_light_percent: percent)
+  for entry in ranked(plan) {
+    expect entry.ruins_lens == (entry.surface == 0 and is_ruinous)
+  }
+}
+
 fn passes(tolerances: List<Tolerances>) -> Int {
   plan = triplet_plan(tolerances)
   List.filled_by(150, number => plan.run_trial(number)).count(trial => trial.verdict is :passed)

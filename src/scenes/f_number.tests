@@ -29,6 +29,23 @@ test "setting an f-number gives a new handle, and the old one keeps its design" 
   })
 }
 
+test "setting the f-number that a design has already gives a new handle too" with scenarios {
+  with_server(() => {
+    _ = ask("a", create(singlet()))
+    expect ask("a", set_f_number(1, 10.0))
+      == `{"type":"f_number_set","id":8,"design":2,"stop":0,"opening":10}`
+  })
+}
+
+test "a lens can be widened until its faces cross" with scenarios {
+  with_server(() => {
+    // They meet at a diameter of 34.
+    _ = ask("a", create(samples.from_radii([(50.0, 3.0, 10.0, 1.5), (0.0, 98.0, 40.0, 1.0)])))
+    expect ask("a", set_f_number(1, 2.5))
+      == `{"type":"f_number_set","id":8,"design":2,"stop":0,"opening":40}`
+  })
+}
+
 test "an f-number out of reach changes nothing, and the nearest can be asked for" with scenarios {
   with_server(() => {
     _ = ask("a", create(singlet()))

@@ -23,6 +23,18 @@ test "a study is refused if it couldn't mean anything" with scenarios {
   })
 }
 
+test "a study with several faults is refused for the first of them" with scenarios {
+  with_server(() => {
+    _ = ask("a", create(singlet()))
+    few_rays = study(1).set("rays", 39)
+    three_entries = few_rays.set_json("tolerances", `[{},{},{}]`)
+    wrong_handle = three_entries.set("design", 2)
+    no_trials = wrong_handle.set("trials", 0)
+    expect send("a", [no_trials, wrong_handle, three_entries, few_rays]).map(code)
+      == ["bad_call", "no_such_design", "bad_call", "too_few_rays"]
+  })
+}
+
 test "a study is refused if a small iris leaves it a handful of rays" with scenarios {
   with_server(() => {
     asked = study(1).set("angles", [0, 10, 14]).set("rays", 256).set("aim", false)

@@ -27,6 +27,15 @@ test "a study ranks the surfaces, and streams the share that pass" with scenario
   })
 }
 
+test "a study counts the rays of each fate" with scenarios {
+  with_server(() => {
+    asked = study(1, trials: 10).set("aim", false).set("rays", 900).set("max_blur", 10)
+    last = send("a", [create(samples.reflecting()), asked]).last() else panic("there is no reply")
+    expect kind(last) == "finished" and number(last, "passed") == 10
+    expect last.contains(`"rays":{"launched":9000,"arrived":4000,"blocked":3240,"reflected":1760}`)
+  })
+}
+
 test "a ranking has the fields that README.md gives" with scenarios {
   with_server(() => {
     ruinous = study(1).sloppy().set_json("tolerances", `[{},{"decenter":5}]`)
