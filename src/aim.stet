@@ -25,13 +25,13 @@ const max_corners = 1000
 // wide beam.
 pub fn find(approach: Approach) -> Fan? {
   claim if result is some(fan) {
-    0.0 < fan.share() < 1.0 and scout.search(approach) is some(glints) and covers(fan, glints)
+    0.0 < fan.coverage() < 1.0 and scout.search(approach) is some(glints) and covers(fan, glints)
   }
 
   glints = try scout.search(approach)
   inmost = try glints.min_by(glint => glint.excess)
   fan = (try follow_edge(approach, try diamond_around(approach, inmost))).scaled(margin)
-  if 0.0 < fan.share() < 1.0 and covers(fan, glints) { fan } else { none }
+  if 0.0 < fan.coverage() < 1.0 and covers(fan, glints) { fan } else { none }
 }
 
 fn covers(fan: Fan, glints: [Glint]) -> Bool {

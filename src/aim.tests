@@ -15,7 +15,7 @@ test "the fan behind a plain iris is its shadow, wherever it stands" (move: (i8,
   (x, y, degrees) = (F64(move.0) / 50.0, F64(move.1) / 50.0, F64(slant) / 2.0)
   lens = Lens.with_errors(design, [Errors {}, Errors { decenter_x: x, decenter_y: y }])
   fan = find(samples.approach(lens, 1, degrees)) else panic("it wasn't aimed")
-  expect 1.0 <= fan.share() / (iris / 20.0).powi(2) <= 1.001
+  expect 1.0 <= fan.coverage() / (iris / 20.0).powi(2) <= 1.001
 
   wanted = Point { x, y: y - degrees.to_radians().tan() }.times(0.1)
   expect fan.center.x.is_near(wanted.x, iris * 1e-5) and fan.center.y.is_near(wanted.y, iris * 1e-5)
@@ -31,7 +31,7 @@ test "light that misses the stop's center is covered out to its pointed ends" {
   fan = find(samples.approach(lens, 1, 0.0)) else panic("it wasn't aimed")
 
   area = 2.0 * (apart / 2.0).acos() - apart / 2.0 * (4.0 - apart * apart).sqrt()
-  expect 1.0 <= fan.share() * pi / area <= 1.002
+  expect 1.0 <= fan.coverage() * pi / area <= 1.002
 }
 
 test "there is no fan where no light passes, or where it all does" {
@@ -44,7 +44,7 @@ test "no fan covers a patch and leaves out the ring around it" {
   fan = fan_of(design, 2, 0.0) else return
 
   // In each of these, the ring is at least 1 mm from the axis, and the beam's radius is 15.
-  expect fan.share() > 1.0 / 225.0
+  expect fan.coverage() > 1.0 / 225.0
 }
 
 // The grid is six times as fine as the first scouts'.

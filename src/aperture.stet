@@ -1,4 +1,4 @@
-// The aperture ring: it widens or narrows a design's stop to give an f-number.
+// Widens or narrows a design's stop to give an f-number.
 import ./design { Design, Diameter, Surface, fits_sphere, max_opening, min_opening }
 import ./paraxial { Stop }
 
@@ -27,19 +27,19 @@ pub spec fn Adjusted.has_f_number(self, asked: F64) -> Bool {
   paraxial.focus(@design) is some(found) and (found.f_number - asked).abs() <= 1e-9 * asked
 }
 
-pub type RingError =
+pub type ApertureError =
   | afocal
   | out_of_reach(F64)  // the nearest f-number that can be reached
 
 // Returns a copy of the design that has this f-number, and still has the same stop.
-pub fn set_f_number(design: Design, f_number: FNumber) -> Adjusted fails RingError {
+pub fn set_f_number(design: Design, f_number: FNumber) -> Adjusted fails ApertureError {
   claim if succeeds {
     result.is_made_from(design) and result.has_f_number(f_number)
   }
 
-  claim (fails RingError.afocal) == (paraxial.focus(design) is none)
+  claim (fails ApertureError.afocal) == (paraxial.focus(design) is none)
 
-  focus = paraxial.focus(design) else fail RingError.afocal
+  focus = paraxial.focus(design) else fail ApertureError.afocal
   Stop { surface: stop, scale } = paraxial.stop(design)
   wanted = focus.focal_length.abs() / f_number * scale.abs()
   opening = nearest_allowed(design, stop, wanted.clamp(min_opening, max_opening))
@@ -47,7 +47,7 @@ pub fn set_f_number(design: Design, f_number: FNumber) -> Adjusted fails RingErr
   adjusted = with_opening(design, stop, opening)
   reached = paraxial.focus(adjusted)?.f_number else panic("an opening doesn't change the focus")
   if not reached.is_near(f_number, relative_tolerance * f_number) {
-    fail RingError.out_of_reach(reached)
+    fail ApertureError.out_of_reach(reached)
   }
 
   Adjusted { design: adjusted, stop, opening }

@@ -83,7 +83,7 @@ fn Beam.launch(self, lens: Lens, direction: Vector) -> Launch {
   outline = Outline.of(lens.faces[0], direction)
   approach = Approach { faces: lens.faces[..@stop.surface + 1], outline, direction }
   (pattern, coverage) = if @is_aimed and aim.find(approach) is some(fan) {
-    (fan.spread(@points.size), fan.share())
+    (fan.spread(@points.size), fan.coverage())
   } else {
     (@wide_pattern(lens, outline, direction), 1.0)
   }
@@ -162,9 +162,9 @@ pub data Bundle {
 pub fn Bundle.light(self) -> F64 { @area * F64(@rays.arrived) / F64(@rays.launched) }
 
 // What became of a whole beam.
-pub data Light { rays: RayCounts, bundles: List<Bundle> }
+pub data TracedBeam { rays: RayCounts, bundles: List<Bundle> }
 
-pub fn Beam.shine_through(self, lens: Lens) -> Light {
+pub fn Beam.shine_through(self, lens: Lens) -> TracedBeam {
   claim result.rays.adds_up() and result.rays.launched == @points.size * @directions.size
   claim result.rays.arrived == result.bundles.sum(bundle => bundle.rays.arrived)
   claim result.rays.blocked == result.bundles.sum(bundle => bundle.rays.blocked)
@@ -181,7 +181,7 @@ pub fn Beam.shine_through(self, lens: Lens) -> Light {
     bundles.push(bundle)
   }
 
-  Light { rays, bundles }
+  TracedBeam { rays, bundles }
 }
 
 fn trace_bundle(lens: Lens, launch: Launch, direction: Vector) -> Bundle {

@@ -17,8 +17,8 @@ fn Fan.triangle_areas(self) -> List<F64> {
   })
 }
 
-// Returns the share of the whole beam's area that the fan has.
-pub fn Fan.share(self) -> F64 { @triangle_areas().sum() / pi }
+// Returns the share of the wide beam's area that the fan has.
+pub fn Fan.coverage(self) -> F64 { @triangle_areas().sum() / pi }
 
 pub fn Fan.scaled(self, factor: F64) -> Fan {
   Fan { center: @center, corners: @corners.map(corner => corner.times(factor)) }

@@ -5,9 +5,9 @@ fn rectangle() -> Fan {
   Fan { center, corners: corners.map(((x, y)) => Point { x, y }.minus(center)) }
 }
 
-test "a fan's share is its area over the beam's" {
-  expect rectangle().share().is_near(0.12 / pi, 1e-15)
-  expect rectangle().scaled(2.0).share().is_near(0.48 / pi, 1e-15)
+test "a fan's coverage is its area over the beam's" {
+  expect rectangle().coverage().is_near(0.12 / pi, 1e-15)
+  expect rectangle().scaled(2.0).coverage().is_near(0.48 / pi, 1e-15)
 }
 
 test "a fan has the points inside its sides" (across: i8, up: i8) {

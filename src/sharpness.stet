@@ -4,12 +4,12 @@
 // `plane` is the z of the lens's last vertex, and a `distance` is measured from there.
 part proofs/sharpness
 
-import ./beam { Bundle, Light }
+import ./beam { Bundle, TracedBeam }
 import ./lens { Ray }
 import ./spot { Spot, Stray }
 
-pub spec fn is_measurable(light: Light) -> Bool {
-  every bundle in light.bundles { bundle.arrivals.size >= 3 }
+pub spec fn is_measurable(traced: TracedBeam) -> Bool {
+  every bundle in traced.bundles { bundle.arrivals.size >= 3 }
 }
 
 // Each ray stands for an equal part of the area that its bundle was spread over.
@@ -42,12 +42,12 @@ pub spec fn total(bundle: Bundle, plane: F64, f: fn(Stray) -> F64) -> F64 {
 
 // Each angle weighs the share of its wide beam that would arrive. Every angle has as many rays, so
 // a ray weighs its bundle's coverage, which is 1 if it wasn't aimed.
-pub spec fn mean(light: Light, plane: F64, f: fn(Stray) -> F64) -> F64 {
-  light.bundles.sum(bundle => bundle.coverage * total(bundle, plane, f)) / whole_weight(light)
+pub spec fn mean(traced: TracedBeam, plane: F64, f: fn(Stray) -> F64) -> F64 {
+  traced.bundles.sum(bundle => bundle.coverage * total(bundle, plane, f)) / whole_weight(traced)
 }
 
-pub spec fn whole_weight(light: Light) -> F64 {
-  light.bundles.sum(bundle => bundle.coverage * F64(bundle.arrivals.size))
+pub spec fn whole_weight(traced: TracedBeam) -> F64 {
+  traced.bundles.sum(bundle => bundle.coverage * F64(bundle.arrivals.size))
 }
 
 // The square of how far a ray lands from the center of its angle's spot.
@@ -56,23 +56,24 @@ pub spec fn squared_miss(stray: Stray, distance: F64) -> F64 {
   x * x + y * y
 }
 
-pub spec fn blur_at(light: Light, plane: F64, distance: F64) -> F64 {
-  mean(light, plane, stray => squared_miss(stray, distance)).sqrt()
+pub spec fn blur_at(traced: TracedBeam, plane: F64, distance: F64) -> F64 {
+  mean(traced, plane, stray => squared_miss(stray, distance)).sqrt()
 }
 
 // A small blur can't hide a wild ray: one that has an nth of the weight can't miss by more than
 // root n blurs.
-pub proof fn no_ray_is_hidden(light: Light, plane: F64, distance: F64) {
-  spec blur = blur_at(light, plane, distance)
-  claim blur.is_nan() or every bundle in light.bundles {
+pub proof fn no_ray_is_hidden(traced: TracedBeam, plane: F64, distance: F64) {
+  spec blur = blur_at(traced, plane, distance)
+  claim blur.is_nan() or every bundle in traced.bundles {
     every ray in bundle.arrivals {
       (
-        bundle.coverage * squared_miss(stray_of(ray, bundle, plane), distance) / whole_weight(light)
+        bundle.coverage * squared_miss(stray_of(ray, bundle, plane), distance)
+          / whole_weight(traced)
       ).sqrt() <= blur
     }
   }
 
-  mean_covers_rays(light, plane, stray => squared_miss(stray, distance))
+  mean_covers_rays(traced, plane, stray => squared_miss(stray, distance))
 }
 
 pub spec fn angle_blur_at(bundle: Bundle, plane: F64, distance: F64) -> F64 {
@@ -85,21 +86,21 @@ pub spec fn outward_drift(stray: Stray) -> F64 { stray.x * stray.dx + stray.y * 
 
 // The square of the blur at distance d is a * d^2 + 2 * b * d + c, which is least at -b / a. There
 // is no focus if the rays are parallel, or if that isn't behind the lens.
-pub spec fn best_focus(light: Light, plane: F64) -> F64? {
-  a = mean(light, plane, squared_slope)
-  b = mean(light, plane, outward_drift)
+pub spec fn best_focus(traced: TracedBeam, plane: F64) -> F64? {
+  a = mean(traced, plane, squared_slope)
+  b = mean(traced, plane, outward_drift)
   is_parallel = a.sqrt() < 1e-9
-  if is_measurable(light) and not is_parallel and -b / a > 0.0 { -b / a } else { none }
+  if is_measurable(traced) and not is_parallel and -b / a > 0.0 { -b / a } else { none }
 }
 
 // Whether `found` is the spot on a sensor at this distance. With no distance, there is no spot.
-pub spec fn is_spot_at(found: Spot?, light: Light, plane: F64, sensor: F64?) -> Bool {
+pub spec fn is_spot_at(found: Spot?, traced: TracedBeam, plane: F64, sensor: F64?) -> Bool {
   distance = sensor else return found is none
   found is some(spot)
     and identical(spot.distance, distance)
-    and identical(spot.blur, blur_at(light, plane, distance))
-    and spot.blur_by_angle.size == light.bundles.size
-    and every i, bundle in light.bundles {
+    and identical(spot.blur, blur_at(traced, plane, distance))
+    and spot.blur_by_angle.size == traced.bundles.size
+    and every i, bundle in traced.bundles {
       identical(spot.blur_by_angle[i], angle_blur_at(bundle, plane, distance))
     }
 }

@@ -2,7 +2,7 @@
 part proofs/spot
 
 import json { Json }
-import ./beam { Beam, Bundle, Light, RayCounts }
+import ./beam { Beam, Bundle, TracedBeam, RayCounts }
 import ./design { Design }
 import ./lens { Lens }
 import ./sharpness { best_focus, is_measurable, is_spot_at, path_of, stray_of }
@@ -24,19 +24,19 @@ pub data Spot {
 // by (dx, dy) more for each millimeter beyond that.
 pub data Stray { x: F64, y: F64, dx: F64, dy: F64 }
 
-// The strays from one field angle, and how much each of them weighs.
-data Spray { strays: List<Stray>, weight: F64 }
+// The strays from one field angle. Each weighs its bundle's coverage.
+data Spray { strays: List<Stray>, coverage: F64 }
 
-// The light behind a lens. `plane` is the z of its last vertex.
+// The rays behind a lens. `plane` is the z of its last vertex.
 pub type Image {
-  bundles: List<Spray>,
-  pub readonly light: ProofOnly<Light>,
+  sprays: List<Spray>,
+  pub readonly traced: ProofOnly<TracedBeam>,
   pub readonly plane: ProofOnly<F64>,
 }
-  claim is_measurable(@light)
-  claim @bundles.size == @light.bundles.size and every i, bundle in @light.bundles {
-    are_strays_of(@bundles[i].strays, bundle, @plane)
-      and identical(@bundles[i].weight, bundle.coverage)
+  claim is_measurable(@traced)
+  claim @sprays.size == @traced.bundles.size and every i, bundle in @traced.bundles {
+    are_strays_of(@sprays[i].strays, bundle, @plane)
+      and identical(@sprays[i].coverage, bundle.coverage)
   }
 
 // No ray that arrives is left out of a blur, and none is counted twice.
@@ -47,19 +47,19 @@ spec fn are_strays_of(found: [Stray], bundle: Bundle, plane: F64) -> Bool {
 
 // Returns none if some angle has too few arrivals, since a blur that left that angle out would
 // flatter the lens.
-pub fn Image.of(lens: Lens, light: Light) -> Image? {
-  claim (result is not none) == is_measurable(light)
+pub fn Image.of(lens: Lens, traced: TracedBeam) -> Image? {
+  claim (result is not none) == is_measurable(traced)
   claim if result is some(image) {
-    identical(image.light, light) and identical(image.plane, lens.last_vertex)
+    identical(image.traced, traced) and identical(image.plane, lens.last_vertex)
   }
 
-  if light.bundles.any(bundle => bundle.arrivals.size < min_arrivals) { return none }
+  if traced.bundles.any(bundle => bundle.arrivals.size < min_arrivals) { return none }
   Image {
-    bundles: light.bundles.map(bundle => Spray {
+    sprays: traced.bundles.map(bundle => Spray {
       strays: strays(bundle, lens.last_vertex),
-      weight: bundle.coverage,
+      coverage: bundle.coverage,
     }),
-    light: proof_only(light),
+    traced: proof_only(traced),
     plane: proof_only(lens.last_vertex),
   }
 }
@@ -93,12 +93,12 @@ fn Stray.squared_at(self, distance: F64) -> F64 {
 }
 
 inline fn Image.mean(self, f: fn(Stray) -> F64) -> F64 {
-  @bundles.sum(bundle => bundle.weight * bundle.strays.sum(f))
-    / @bundles.sum(bundle => bundle.weight * F64(bundle.strays.size))
+  @sprays.sum(spray => spray.coverage * spray.strays.sum(f))
+    / @sprays.sum(spray => spray.coverage * F64(spray.strays.size))
 }
 
 pub fn Image.spot_at(self, distance: F64) -> Spot {
-  claim is_spot_at(result, @light, @plane, distance)
+  claim is_spot_at(result, @traced, @plane, distance)
 
   proof same_totals(
     self,
@@ -108,8 +108,8 @@ pub fn Image.spot_at(self, distance: F64) -> Spot {
   Spot {
     distance,
     blur: @mean(stray => stray.squared_at(distance)).sqrt(),
-    blur_by_angle: @bundles.map(bundle => {
-      (bundle.strays.sum(stray => stray.squared_at(distance)) / F64(bundle.strays.size)).sqrt()
+    blur_by_angle: @sprays.map(spray => {
+      (spray.strays.sum(stray => stray.squared_at(distance)) / F64(spray.strays.size)).sqrt()
     }),
   }
 }
@@ -118,7 +118,7 @@ pub fn Image.spot_at(self, distance: F64) -> Spot {
 // if the rays don't converge behind the lens.
 pub fn Image.best_spot(self) -> Spot? {
   claim if result is some(spot) { spot.distance > 0.0 }
-  claim is_spot_at(result, @light, @plane, best_focus(@light, @plane))
+  claim is_spot_at(result, @traced, @plane, best_focus(@traced, @plane))
 
   proof same_totals(
     self,
@@ -129,10 +129,10 @@ pub fn Image.best_spot(self) -> Spot? {
 
   // The blur's square is a parabola in the distance, and this is its lowest point.
   convergence = @mean(stray => stray.dx * stray.dx + stray.dy * stray.dy)
-  prove identical(convergence, sharpness.mean(@light, @plane, sharpness.squared_slope))
+  prove identical(convergence, sharpness.mean(@traced, @plane, sharpness.squared_slope))
   if convergence.sqrt() < least_convergence { return none }
   distance = -@mean(stray => stray.x * stray.dx + stray.y * stray.dy) / convergence
-  prove identical(distance, -sharpness.mean(@light, @plane, sharpness.outward_drift) / convergence)
+  prove identical(distance, -sharpness.mean(@traced, @plane, sharpness.outward_drift) / convergence)
   if distance > 0.0 { @spot_at(distance) } else { none }
 }
 
@@ -152,27 +152,27 @@ pub fn measure(design: Design, beam: Beam) -> Measurement {
   claim result.describes(design, beam.shine_through(Lens.new(design)), Lens.new(design).last_vertex)
 
   lens = Lens.new(design)
-  light = beam.shine_through(lens)
-  image = Image.of(lens, light)
+  traced = beam.shine_through(lens)
+  image = Image.of(lens, traced)
   Measurement {
-    rays: light.rays,
-    arrived_by_angle: light.bundles.map(bundle => bundle.rays.arrived),
-    light_by_angle: light.bundles.map(bundle => bundle.light()),
+    rays: traced.rays,
+    arrived_by_angle: traced.bundles.map(bundle => bundle.rays.arrived),
+    light_by_angle: traced.bundles.map(bundle => bundle.light()),
     at_sensor: image?.spot_at(design.surfaces[design.surfaces.size - 1].gap),
     at_best_focus: image?.best_spot(),
   }
 }
 
-spec fn Measurement.describes(self, design: Design, light: Light, plane: F64) -> Bool {
-  sensor: F64? = if is_measurable(light) {
+spec fn Measurement.describes(self, design: Design, traced: TracedBeam, plane: F64) -> Bool {
+  sensor: F64? = if is_measurable(traced) {
     design.surfaces[design.surfaces.size - 1].gap
   } else {
     none
   }
 
-  @rays == light.rays
-    and @arrived_by_angle == light.bundles.map(bundle => bundle.rays.arrived)
-    and identical(@light_by_angle, light.bundles.map(bundle => sharpness.arriving_area(bundle)))
-    and is_spot_at(@at_sensor, light, plane, sensor)
-    and is_spot_at(@at_best_focus, light, plane, best_focus(light, plane))
+  @rays == traced.rays
+    and @arrived_by_angle == traced.bundles.map(bundle => bundle.rays.arrived)
+    and identical(@light_by_angle, traced.bundles.map(bundle => sharpness.arriving_area(bundle)))
+    and is_spot_at(@at_sensor, traced, plane, sensor)
+    and is_spot_at(@at_best_focus, traced, plane, best_focus(traced, plane))
 }

@@ -1,5 +1,5 @@
 // Imagines one lens from the workshop, refocuses it and decides whether it passes.
-import ./beam { Beam, Bundle, Light, RayCounts }
+import ./beam { Beam, Bundle, TracedBeam, RayCounts }
 import ./design { Design }
 import ./lens { Lens }
 import ./sharpness { arriving_area, best_focus, blur_at, is_measurable }
@@ -53,8 +53,8 @@ pub type Plan {
 
 // A lens's blur at its own best focus, or none if it has no focus.
 pub spec fn least_blur(beam: Beam, lens: Lens) -> F64? {
-  light = beam.shine_through(lens)
-  blur_at(light, lens.last_vertex, try best_focus(light, lens.last_vertex))
+  traced = beam.shine_through(lens)
+  blur_at(traced, lens.last_vertex, try best_focus(traced, lens.last_vertex))
 }
 
 // The first of a beam's angles with the fewest arrivals. `position` is its place among them.
@@ -105,15 +105,15 @@ pub fn Plan.of(
 pub type Finding = dark | unfocused | blur(F64)
 
 // Finds the blur of a lens at its own best focus.
-pub fn Plan.inspect(self, lens: Lens, light: Light) -> Finding {
-  claim identical(result, @finding(lens, light))
+pub fn Plan.inspect(self, lens: Lens, traced: TracedBeam) -> Finding {
+  claim identical(result, @finding(lens, traced))
 
-  for i, bundle in light.bundles {
+  for i, bundle in traced.bundles {
     if not @keeps_enough_light(i, bundle) { return :dark }
   }
 
-  image = Image.of(lens, light) else return :dark
-  prove @is_bright(light)
+  image = Image.of(lens, traced) else return :dark
+  prove @is_bright(traced)
   :blur(image.best_spot()?.blur else return :unfocused)
 }
 
@@ -135,15 +135,15 @@ fn sure_light(bundle: Bundle, nominal_light: F64) -> F64 {
   }
 }
 
-pub spec fn Plan.finding(self, lens: Lens, light: Light) -> Finding {
-  if not @is_bright(light) { return :dark }
-  distance = best_focus(light, lens.last_vertex) else return :unfocused
-  :blur(blur_at(light, lens.last_vertex, distance))
+pub spec fn Plan.finding(self, lens: Lens, traced: TracedBeam) -> Finding {
+  if not @is_bright(traced) { return :dark }
+  distance = best_focus(traced, lens.last_vertex) else return :unfocused
+  :blur(blur_at(traced, lens.last_vertex, distance))
 }
 
 // It's the area that counts, whether or not the beam was aimed.
-spec fn Plan.is_bright(self, light: Light) -> Bool {
-  is_measurable(light) and every i, bundle in light.bundles {
+spec fn Plan.is_bright(self, traced: TracedBeam) -> Bool {
+  is_measurable(traced) and every i, bundle in traced.bundles {
     nominal = @nominal_light.get(i) else 0.0
     percent = if @goal.min_light_percent == 100 { 99.5 } else { F64(@goal.min_light_percent) }
     100.0 * credited_area(bundle, nominal) >= percent * nominal * (1.0 - 1e-12)
@@ -189,22 +189,22 @@ pub fn Plan.run_trial(self, number: Int) -> Trial {
   claim result.rays == @beam.shine_through(@imagine(number)).rays
 
   lens = @imagine(number)
-  light = @beam.shine_through(lens)
-  verdict: Verdict = match @inspect(lens, light) {
+  traced = @beam.shine_through(lens)
+  verdict: Verdict = match @inspect(lens, traced) {
     :dark => :too_dark
     :unfocused => :too_blurred
     :blur(blur) => if blur <= @goal.max_blur { :passed } else { :too_blurred }
   }
 
-  Trial { verdict, rays: light.rays }
+  Trial { verdict, rays: traced.rays }
 }
 
 // What a customer needs: enough light at every angle, and a sharp picture on a sensor that is
 // behind the lens.
 spec fn Plan.is_fit_to_sell(self, lens: Lens) -> Bool {
-  light = @beam.shine_through(lens)
-  @is_bright(light)
-    and best_focus(light, lens.last_vertex) is some(distance)
+  traced = @beam.shine_through(lens)
+  @is_bright(traced)
+    and best_focus(traced, lens.last_vertex) is some(distance)
     and distance > 0.0
-    and blur_at(light, lens.last_vertex, distance) <= @goal.max_blur
+    and blur_at(traced, lens.last_vertex, distance) <= @goal.max_blur
 }

@@ -82,10 +82,10 @@ test "a lens that comes out diverging doesn't pass, whatever blur is allowed" {
 // Judges a perfect lens as if only so many of its rays had arrived at one angle.
 fn is_dark_with(plan: Plan, angle: Int, arrived: Int) -> Bool {
   (lens, launched) = (Lens.new(plan.design), plan.beam.points.size)
-  var light = plan.beam.shine_through(lens)
-  light.bundles[angle].arrivals.truncate(arrived)
-  light.bundles[angle].rays = RayCounts { launched, arrived, blocked: launched - arrived }
-  plan.inspect(lens, light) is :dark
+  var traced = plan.beam.shine_through(lens)
+  traced.bundles[angle].arrivals.truncate(arrived)
+  traced.bundles[angle].rays = RayCounts { launched, arrived, blocked: launched - arrived }
+  plan.inspect(lens, traced) is :dark
 }
 
 test "a lens is too dark if any one angle is, and just enough light will do" {
@@ -217,7 +217,7 @@ test "a few rays of the wide beam will do, if they show plenty of light" {
 
   rays = RayCounts { launched: 40, arrived, blocked: 40 - arrived }
   wide = Bundle { rays, arrivals, area: 16.0 * plan.nominal_light[0], coverage: 1.0 }
-  expect (plan.inspect(lens, Light { rays, bundles: [wide] }) is :dark)
+  expect (plan.inspect(lens, TracedBeam { rays, bundles: [wide] }) is :dark)
     == (percent == 90 and arrived < 8)
 }
 
@@ -225,12 +225,12 @@ test "a few rays of the wide beam will do, if they show plenty of light" {
 fn expect_judged_by_area(design: Design, errors: Errors, degrees: F64, kept: F64, is_aimed: Bool) {
   beam = Beam.new(design, 2000, [degrees], is_aimed)
   lens = Lens.with_errors(design, [errors])
-  light = beam.shine_through(lens)
+  traced = beam.shine_through(lens)
   for min_light_percent in [60, 80, 90, 97] {
     plan = Plan.of(design, beam, [Tolerances {}], 1, Goal { max_blur: 1e9, min_light_percent })
     wanted = F64(min_light_percent) / 100.0
     if not kept.is_near(wanted, 0.01) {
-      expect (plan.inspect(lens, light) is :dark) == (kept < wanted)
+      expect (plan.inspect(lens, traced) is :dark) == (kept < wanted)
     }
   }
 }

@@ -43,48 +43,50 @@ proof fn rays_have_weight(weight: F64, count: Size) {
   claim if count >= 1 { weight * F64(count) > 0.0 }
 }
 
-proof fn light_has_weight(light: Light) {
-  claim whole_weight(light).is_nan()
-    or every bundle in light.bundles { bundle.arrivals.is_empty() or whole_weight(light) > 0.0 }
+proof fn beam_has_weight(traced: TracedBeam) {
+  claim whole_weight(traced).is_nan()
+    or every bundle in traced.bundles { bundle.arrivals.is_empty() or whole_weight(traced) > 0.0 }
 
-  prove every bundle in light.bundles {
+  prove every bundle in traced.bundles {
     weight = bundle.coverage * F64(bundle.arrivals.size)
     not (weight < 0.0) and (bundle.arrivals.is_empty() or weight > 0.0)
   } by {
     rays_have_weight(bundle.coverage, bundle.arrivals.size)
   }
 
-  sum_covers_items(light.bundles, bundle => bundle.coverage * F64(bundle.arrivals.size))
+  sum_covers_items(traced.bundles, bundle => bundle.coverage * F64(bundle.arrivals.size))
 }
 
-proof fn mean_covers_rays(light: Light, plane: F64, f: fn(Stray) -> F64) {
+proof fn mean_covers_rays(traced: TracedBeam, plane: F64, f: fn(Stray) -> F64) {
   require every stray: Stray { not (f(stray) < 0.0) }
 
-  spec root = mean(light, plane, f).sqrt()
-  claim root.is_nan() or every bundle in light.bundles {
+  spec root = mean(traced, plane, f).sqrt()
+  claim root.is_nan() or every bundle in traced.bundles {
     every ray in bundle.arrivals {
-      (bundle.coverage * f(stray_of(ray, bundle, plane)) / whole_weight(light)).sqrt() <= root
+      (bundle.coverage * f(stray_of(ray, bundle, plane)) / whole_weight(traced)).sqrt() <= root
     }
   }
 
-  prove every bundle in light.bundles { not (bundle.coverage * total(bundle, plane, f) < 0.0) } by {
+  prove every bundle in traced.bundles {
+    not (bundle.coverage * total(bundle, plane, f) < 0.0)
+  } by {
     total_covers_rays(bundle, plane, f)
   }
 
-  sum_covers_items(light.bundles, bundle => bundle.coverage * total(bundle, plane, f))
+  sum_covers_items(traced.bundles, bundle => bundle.coverage * total(bundle, plane, f))
   if root.is_nan() { return }
-  whole = light.bundles.sum(bundle => bundle.coverage * total(bundle, plane, f))
-  prove whole >= 0.0 and not whole_weight(light).is_nan()
-  light_has_weight(light)
-  prove every bundle in light.bundles {
+  whole = traced.bundles.sum(bundle => bundle.coverage * total(bundle, plane, f))
+  prove whole >= 0.0 and not whole_weight(traced).is_nan()
+  beam_has_weight(traced)
+  prove every bundle in traced.bundles {
     every ray in bundle.arrivals {
-      (bundle.coverage * f(stray_of(ray, bundle, plane)) / whole_weight(light)).sqrt() <= root
+      (bundle.coverage * f(stray_of(ray, bundle, plane)) / whole_weight(traced)).sqrt() <= root
     }
   } by {
     total_covers_rays(bundle, plane, f)
     weight_keeps_sign(bundle.coverage, total(bundle, plane, f))
     weight_keeps_order(bundle.coverage, f(stray_of(ray, bundle, plane)), total(bundle, plane, f))
-    root_keeps_order(bundle.coverage * f(stray_of(ray, bundle, plane)), whole, whole_weight(light))
+    root_keeps_order(bundle.coverage * f(stray_of(ray, bundle, plane)), whole, whole_weight(traced))
   }
 }
 

@@ -12,22 +12,22 @@ proof fn same_sum<A: Exact, B: Exact>(xs: [A], f: fn(A) -> F64, ys: [B], g: fn(B
 proof fn same_totals(image: Image, f: fn(Stray) -> F64, g: fn(Stray) -> F64) {
   require every stray: Stray { identical(f(stray), g(stray)) }
 
-  spec bundles = image.light.bundles
+  spec bundles = image.traced.bundles
   claim every i, bundle in bundles {
-    identical(image.bundles[i].strays.sum(f), sharpness.total(bundle, image.plane, g))
+    identical(image.sprays[i].strays.sum(f), sharpness.total(bundle, image.plane, g))
   }
 
   claim identical(
-    image.bundles.sum(each => each.weight * each.strays.sum(f))
-      / image.bundles.sum(each => each.weight * F64(each.strays.size)),
-    sharpness.mean(image.light, image.plane, g),
+    image.sprays.sum(each => each.coverage * each.strays.sum(f))
+      / image.sprays.sum(each => each.coverage * F64(each.strays.size)),
+    sharpness.mean(image.traced, image.plane, g),
   )
 
   prove every i, bundle in bundles {
-    identical(image.bundles[i].strays.sum(f), sharpness.total(bundle, image.plane, g))
+    identical(image.sprays[i].strays.sum(f), sharpness.total(bundle, image.plane, g))
   } by {
     same_sum(
-      image.bundles[i].strays,
+      image.sprays[i].strays,
       f,
       bundle.arrivals,
       ray => g(stray_of(ray, bundle, image.plane)),
@@ -35,14 +35,14 @@ proof fn same_totals(image: Image, f: fn(Stray) -> F64, g: fn(Stray) -> F64) {
   }
 
   same_sum(
-    image.bundles,
-    each => each.weight * each.strays.sum(f),
+    image.sprays,
+    each => each.coverage * each.strays.sum(f),
     bundles,
     bundle => bundle.coverage * sharpness.total(bundle, image.plane, g),
   )
   same_sum(
-    image.bundles,
-    each => each.weight * F64(each.strays.size),
+    image.sprays,
+    each => each.coverage * F64(each.strays.size),
     bundles,
     bundle => bundle.coverage * F64(bundle.arrivals.size),
   )
