@@ -24,12 +24,7 @@ pub data Beam {
 }
 
 // Returns a beam for the design, and for any lens that is made from it.
-pub fn Beam.new(
-  design: Design,
-  rays: RaysPerAngle,
-  angles: FieldAngles,
-  is_aimed: Bool = false,
-) -> Beam {
+pub fn Beam.new(design: Design, rays: RaysPerAngle, angles: FieldAngles, is_aimed: Bool) -> Beam {
   claim result.is_aimed == is_aimed
   claim result.size() == rays * angles.size
   claim result.points.size == rays and result.directions.size == angles.size
@@ -165,7 +160,7 @@ pub fn Bundle.light(self) -> F64 { @area * F64(@rays.arrived) / F64(@rays.launch
 pub data TracedBeam { rays: RayCounts, bundles: List<Bundle> }
 
 pub fn Beam.shine_through(self, lens: Lens) -> TracedBeam {
-  claim result.rays.adds_up() and result.rays.launched == @points.size * @directions.size
+  claim result.rays.adds_up() and result.rays.launched == @size()
   claim result.rays.arrived == result.bundles.sum(bundle => bundle.rays.arrived)
   claim result.rays.blocked == result.bundles.sum(bundle => bundle.rays.blocked)
   claim result.rays.reflected == result.bundles.sum(bundle => bundle.rays.reflected)

@@ -5,7 +5,7 @@ import ./spot { Image }
 import ./tolerance { Errors }
 
 fn counts(design: Design, rays: RaysPerAngle, angles: FieldAngles) -> RayCounts {
-  Beam.new(design, rays, angles).shine_through(Lens.new(design)).rays
+  Beam.new(design, rays, angles, is_aimed: false).shine_through(Lens.new(design)).rays
 }
 
 test "each fate gets its share of the opening's area" {
@@ -75,7 +75,7 @@ fn footprint(patches: [Patch]) -> List<F64> {
 fn expect_daylight(curvature: F64, errors: Errors, angle: FieldAngle) {
   design = Design { surfaces: [Surface { curvature, gap: 1.0, opening: 10.0, index: 1.0 }] }
   lens = Lens.with_errors(design, [errors])
-  beam = Beam.new(design, 10_000, [angle])
+  beam = Beam.new(design, 10_000, [angle], is_aimed: false)
 
   // A face that is tilted away from a steep light gets a sliver at most, which is too thin to
   // model.
@@ -137,7 +137,7 @@ test "moving a lens's stop doesn't change how much light it lets through" (
   }
 
   errors = Errors { decenter_x: F64(move.0) / 100.0, decenter_y: F64(move.1) / 100.0 }
-  beam = Beam.new(design, 100 + Int(rays), [0.0])
+  beam = Beam.new(design, 100 + Int(rays), [0.0], is_aimed: false)
   expect beam.shine_through(Lens.with_errors(design, [Errors {}, errors])).rays
     == beam.shine_through(Lens.new(design)).rays
 }
@@ -169,7 +169,7 @@ test "moving a stop doesn't change its light, wherever it stands among other iri
   step = beam_widths[stop] / 1280.0
   var errors = List.filled(4, Errors {})
   errors[1 + stop] = Errors { decenter_x: step * F64(move.0), decenter_y: step * F64(move.1) }
-  beam = Beam.new(design, 300 + Int(rays), [0.0])
+  beam = Beam.new(design, 300 + Int(rays), [0.0], is_aimed: false)
   nominal = beam.shine_through(Lens.new(design)).rays
   expect nominal.arrived > 0
   expect beam.shine_through(Lens.with_errors(design, errors)).rays == nominal

@@ -102,7 +102,7 @@ test "rays and aim each have their default, whatever the other is" {
 
 // Measures one angle with a square grid of 125,000 rays across the whole first surface.
 fn expect_true_blur_by_default(design: Design, degrees: F64) {
-  fine = Beam { ..Beam.new(design, 3, [degrees]), points: samples.grid(400) }
+  fine = Beam { ..Beam.new(design, 3, [degrees], is_aimed: false), points: samples.grid(400) }
   wanted = spot.measure(design, fine).at_best_focus?.blur else panic("there is no focus")
 
   var session = Session.new()

@@ -148,7 +148,7 @@ pub Measurement is Json { writes_null = true }
 
 // Measures a design as it's listed, with no errors.
 pub fn measure(design: Design, beam: Beam) -> Measurement {
-  claim result.rays.adds_up() and result.rays.launched == beam.points.size * beam.directions.size
+  claim result.rays.adds_up() and result.rays.launched == beam.size()
   claim result.describes(design, beam.shine_through(Lens.new(design)), Lens.new(design).last_vertex)
 
   lens = Lens.new(design)

@@ -3,7 +3,7 @@ import ./beam { FieldAngle, FieldAngles, RaysPerAngle }
 import ./samples
 
 fn measured(design: Design, angles: FieldAngles = [0.0]) -> Measurement {
-  measure(design, Beam.new(design, 500, angles))
+  measure(design, Beam.new(design, 500, angles, is_aimed: false))
 }
 
 fn best(design: Design, angles: FieldAngles = [0.0]) -> Spot {
@@ -93,7 +93,7 @@ test "no sensor is sharper than the best focus" (front: u8, back: i8, tilt: i8, 
     (15.0 + F64(front) / 8.0, 6.0, 10.0, 1.6),
     (if back == 0 { 0.0 } else { 12_800.0 / F64(back) }, 40.0, 9.0, 1.0),
   ])
-  beam = Beam.new(design, 16, [0.0, F64(tilt) / 6.0])
+  beam = Beam.new(design, 16, [0.0, F64(tilt) / 6.0], is_aimed: false)
   bundles = beam.shine_through(Lens.new(design)).bundles
   spot = measure(design, beam).at_best_focus else panic("there is no focus")
 
@@ -114,7 +114,7 @@ test "it takes three arrivals to measure a blur" {
   iris = 10.0 * (F64(arrivals) / 10.0).sqrt()
   design =
     samples.from_radii([(0.0, 1.0, 10.0, 1.0), (0.0, 1.0, iris, 1.0), (50.0, 150.0, 10.0, 1.5)])
-  found = measure(design, Beam.new(design, 10, [0.0]))
+  found = measure(design, Beam.new(design, 10, [0.0], is_aimed: false))
   expect found.arrived_by_angle == [arrivals]
   expect (found.at_sensor is not none) == (arrivals == 3)
   expect (found.at_best_focus is not none) == (arrivals == 3)
@@ -192,7 +192,11 @@ test "most aimed rays arrive, however small the stop or steep the angle" (slant:
 
 // Measures with a square grid of 49,000 rays across the whole first surface.
 fn expect_as_wide_beam(design: Design, angles: FieldAngles) {
-  wanted = measure(design, Beam { ..Beam.new(design, 3, angles), points: samples.grid(250) })
+  wanted = measure(design, Beam {
+    ..Beam.new(design, 3, angles, is_aimed: false),
+    points: samples.grid(250),
+  })
+
   found = aimed(design, angles, 3000)
   expect_within(2.0, found.light_by_angle, wanted.light_by_angle)
   expect_within(2.0, sensor(found).blur_by_angle, sensor(wanted).blur_by_angle)

@@ -23,7 +23,7 @@ pub type Study {
 
   claim @too_dark == dark_among(@plan.value, @tried)
   claim are_rays_of(@rays, @plan.value, @tried)
-  claim @rays.adds_up() and @rays.launched == @tried * rays_per_trial(@plan.value)
+  claim @rays.adds_up() and @rays.launched == @tried * @plan.beam.size()
 
   // The surfaces are ranked by this plan's own probes, and before its first trial.
   claim @survey.is_of(@plan.value)
@@ -44,8 +44,6 @@ spec fn are_rays_of(rays: RayCounts, plan: Plan, tried: Int) -> Bool {
     and rays.blocked == numbers.sum(number => plan.run_trial(number).rays.blocked)
     and rays.reflected == numbers.sum(number => plan.run_trial(number).rays.reflected)
 }
-
-pub spec fn rays_per_trial(plan: Plan) -> Int { plan.beam.points.size * plan.beam.directions.size }
 
 pub fn Study.new(take plan: Plan, trials: TrialCount, report_every: TrialCount) -> Study {
   claim identical(result.plan.value, plan) and result.trials == trials and result.tried == 0
@@ -126,7 +124,7 @@ pub data Report {
 pub fn Study.report(self) -> Report {
   claim result.tried == @tried and result.passed == passes_among(@plan.value, result.tried)
   claim result.tried == result.passed + result.too_blurred + result.too_dark
-  claim result.rays.adds_up() and result.rays.launched == result.tried * rays_per_trial(@plan.value)
+  claim result.rays.adds_up() and result.rays.launched == result.tried * @plan.beam.size()
   claim result.too_dark == dark_among(@plan.value, @tried)
   claim are_rays_of(result.rays, @plan.value, @tried)
 

@@ -183,7 +183,7 @@ pub fn Plan.imagine(self, number: Int) -> Lens {
 }
 
 pub fn Plan.run_trial(self, number: Int) -> Trial {
-  claim result.rays.adds_up() and result.rays.launched == @beam.points.size * @beam.directions.size
+  claim result.rays.adds_up() and result.rays.launched == @beam.size()
   claim (result.verdict is :passed) == @is_fit_to_sell(@imagine(number))
   claim (result.verdict is :too_dark) == not @is_bright(@beam.shine_through(@imagine(number)))
   claim result.rays == @beam.shine_through(@imagine(number)).rays

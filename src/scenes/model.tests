@@ -147,7 +147,10 @@ fn expect_replies(lines: [Text], actions: [Action]) {
       :blur(_) => {
         expect replies.map(kind) == ["blur"]
         expect first.at("at_sensor").at("blur_by_angle").items().map(item => item.float())
-          == spot.measure(design, Beam.new(design, 5, [1.0, 0.0])).at_sensor?.blur_by_angle
+          == spot.measure(
+            design,
+            Beam.new(design, 5, [1.0, 0.0], is_aimed: false),
+          ).at_sensor?.blur_by_angle
       }
       :study(order) => expect_study(replies, design, order)
     }
