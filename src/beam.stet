@@ -1,12 +1,12 @@
 // Launches rays from distant points of light, and counts what becomes of each.
-import math { pi }
 import ./aim
 import ./approach { Approach }
 import ./design { Design }
-import ./lens { Face, Fate, Lens, Ray }
-import ./outline { Outline, Rim }
-import ./paraxial { Stop }
+import ./lens { Fate, Lens, Ray }
+import ./outline { Outline }
+import ./paraxial
 import ./vector { Point, Vector }
+import ./wide_beam { Anchor }
 
 pub type RaysPerAngle = Int where 3 <= it <= 10_000, "must be 3 to 10000"
 pub type FieldAngle = F64 where -89.0 <= it <= 89.0, "must be -89 to 89"  // degrees from the axis
@@ -15,12 +15,11 @@ pub type FieldAngles = List<FieldAngle> where 1 <= it.size <= 8, "must have 1 to
 // In the wide beam, one ray goes through each point in each direction. An aimed beam spends as many
 // on just the light that passes the stop, in each direction where it can.
 pub data Beam {
-  points: List<Point>,
   directions: List<Vector>,
-  center: Vector,  // of the design's first rim
-  stop: Stop,
-  front: List<Face>,  // the design's faces, as far as the first that is curved or is the stop
+  points: List<Point>,  // the wide beam's pattern
+  anchor: Anchor,       // where that pattern belongs
   is_aimed: Bool,
+  stop: Int,  // the surface to aim through, which is the design's stop
 }
 
 // Returns a beam for the design, and for any lens that is made from it.
@@ -33,22 +32,13 @@ pub fn Beam.new(design: Design, rays: RaysPerAngle, angles: FieldAngles, is_aime
     identical(result.directions[i], Vector { x: 0.0, y: slant.sin(), z: slant.cos() })
   }
 
-  // The points are spread evenly, like a sunflower's seeds.
-  golden_angle = pi * (3.0 - F64(5).sqrt())
-  points = List.filled_by(rays, i => {
-    distance = ((F64(i) + 0.5) / F64(rays)).sqrt()
-    turn = F64(i) * golden_angle
-    Point { x: distance * turn.cos(), y: distance * turn.sin() }
-  })
-
   directions = angles.map(degrees => {
     Vector { x: 0.0, y: degrees.to_radians().sin(), z: degrees.to_radians().cos() }
   })
 
-  (faces, stop) = (Lens.new(design).faces, paraxial.stop(design))
-  flats = faces[..stop.surface].find_where(face => face.curvature != 0.0) else stop.surface
-  center = Rim.of(faces[0]).center
-  Beam { points, directions, center, stop, front: faces[..flats + 1], is_aimed }
+  stop = paraxial.stop(design)
+  anchor = Anchor.of(design, stop)
+  Beam { directions, points: wide_beam.pattern(rays), anchor, is_aimed, stop: stop.surface }
 }
 
 pub fn Beam.size(self) -> Int { @points.size * @directions.size }
@@ -76,11 +66,11 @@ fn Beam.launch(self, lens: Lens, direction: Vector) -> Launch {
   claim @is_aimed or result.coverage == 1.0
 
   outline = Outline.of(lens.faces[0], direction)
-  approach = Approach { faces: lens.faces[..@stop.surface + 1], outline, direction }
+  approach = Approach { faces: lens.faces[..@stop + 1], outline, direction }
   (pattern, coverage) = if @is_aimed and aim.find(approach) is some(fan) {
     (fan.spread(@points.size), fan.coverage())
   } else {
-    (@wide_pattern(lens, outline, direction), 1.0)
+    (@anchor.place(@points, lens, outline, direction), 1.0)
   }
 
   Launch {
@@ -88,43 +78,6 @@ fn Beam.launch(self, lens: Lens, direction: Vector) -> Launch {
     area: outline.area() * coverage,
     coverage,
   }
-}
-
-// Returns points that cover the whole outline.
-fn Beam.wide_pattern(self, lens: Lens, outline: Outline, direction: Vector) -> List<Point> {
-  claim result.size == @points.size
-
-  Outline { center, wide, tall } = outline
-
-  // The pattern moves with the stop, or chance would change how many rays get through a small one.
-  // It also makes up for a filter that has moved, so that the lens behind it gets the same rays.
-  stop = lens.faces[@stop.surface].vertex
-  drift = rise(@front, direction) - rise(lens.faces[..@front.size], direction)
-  slide = @center
-    .plus(Vector { ..stop, z: 0.0 }.times(1.0 / @stop.scale))
-    .plus(Vector { x: 0.0, y: drift, z: 0.0 })
-    .minus(center)
-
-  // Points that then lie outside the outline are mirrored into the part that has none.
-  shift = Point { x: slide.dot(wide) / wide.dot(wide), y: slide.dot(tall) / tall.dot(tall) }
-  @points.map(point => {
-    moved = Point { x: point.x + shift.x, y: point.y + shift.y }
-    is_inside = moved.x * moved.x + moved.y * moved.y < 1.0
-    if is_inside { moved } else { Point { x: -point.x, y: -point.y } }
-  })
-}
-
-// Returns how far slanted light rises from the first of these faces to the last, taking them as
-// flat and square to the axis. It's NaN if one would reflect it all, and then every point is
-// mirrored.
-fn rise(faces: [Face], direction: Vector) -> F64 {
-  var sine = direction.y, risen = 0.0
-  for i in 1..faces.size {
-    sine *= faces[i - 1].index_ratio
-    risen += (faces[i].vertex.z - faces[i - 1].vertex.z) * sine / (1.0 - sine * sine).sqrt()
-  }
-
-  risen
 }
 
 pub data RayCounts { launched: Int = 0, arrived: Int = 0, blocked: Int = 0, reflected: Int = 0 }
