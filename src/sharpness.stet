@@ -4,9 +4,9 @@
 // `plane` is the z of the lens's last vertex, and a `distance` is measured from there.
 part proofs/sharpness
 
-import ./beam { Bundle, TracedBeam }
 import ./lens { Ray }
 import ./spot { Spot, Stray }
+import ./tracing { Bundle, TracedBeam }
 
 pub spec fn is_measurable(traced: TracedBeam) -> Bool {
   every bundle in traced.bundles { bundle.arrivals.size >= 3 }

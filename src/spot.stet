@@ -2,10 +2,11 @@
 part proofs/spot
 
 import json { Json }
-import ./beam { Beam, Bundle, TracedBeam, RayCounts }
+import ./beam { Beam }
 import ./design { Design }
 import ./lens { Lens }
 import ./sharpness { best_focus, is_measurable, is_spot_at, path_of, stray_of }
+import ./tracing { Bundle, RayCounts, TracedBeam }
 
 // Any two rays come close together somewhere, so it takes three to show a blur.
 const min_arrivals = 3
@@ -149,10 +150,14 @@ pub Measurement is Json { writes_null = true }
 // Measures a design as it's listed, with no errors.
 pub fn measure(design: Design, beam: Beam) -> Measurement {
   claim result.rays.adds_up() and result.rays.launched == beam.size()
-  claim result.describes(design, beam.shine_through(Lens.new(design)), Lens.new(design).last_vertex)
+  claim result.describes(
+    design,
+    TracedBeam.of(beam, Lens.new(design)),
+    Lens.new(design).last_vertex,
+  )
 
   lens = Lens.new(design)
-  traced = beam.shine_through(lens)
+  traced = TracedBeam.of(beam, lens)
   image = Image.of(lens, traced)
   Measurement {
     rays: traced.rays,

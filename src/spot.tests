@@ -94,7 +94,7 @@ test "no sensor is sharper than the best focus" (front: u8, back: i8, tilt: i8, 
     (if back == 0 { 0.0 } else { 12_800.0 / F64(back) }, 40.0, 9.0, 1.0),
   ])
   beam = Beam.new(design, 16, [0.0, F64(tilt) / 6.0], is_aimed: false)
-  bundles = beam.shine_through(Lens.new(design)).bundles
+  bundles = TracedBeam.of(beam, Lens.new(design)).bundles
   spot = measure(design, beam).at_best_focus else panic("there is no focus")
 
   z = 6.0 + spot.distance
@@ -211,7 +211,8 @@ test "an angle that uses the wide beam keeps its weight beside one that is aimed
   // A level light fills the dome's whole beam, and a steep one two thirds of it.
   dome = samples.dome()
   angles: FieldAngles = [0.0, 70.0]
-  bundles = Beam.new(dome, 3, angles, is_aimed: true).shine_through(Lens.new(dome)).bundles
+  beam = Beam.new(dome, 3, angles, is_aimed: true)
+  bundles = TracedBeam.of(beam, Lens.new(dome)).bundles
   expect bundles[0].coverage == 1.0 and bundles[1].coverage < 0.7
   expect_as_wide_beam(dome, angles)
 }

@@ -1,6 +1,6 @@
 // A survey of the surfaces and then a long run of trials, done a batch at a time.
-import ./beam { RayCounts }
 import ./survey { Survey }
+import ./tracing { RayCounts }
 import ./trial { Plan }
 
 pub type TrialCount = Int where 1 <= it <= 10_000_000, "must be 1 to 10000000"

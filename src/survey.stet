@@ -4,6 +4,7 @@
 import json { Json }
 import ./lens { Lens }
 import ./tolerance { Flaw }
+import ./tracing { TracedBeam }
 import ./trial { Finding, Plan }
 
 const flaw_count = Flaw.all.size
@@ -52,7 +53,7 @@ spec fn added_blur(plan: Plan, surface: Int, flaw: Flaw) -> F64? {
 // Refocuses a lens that is perfect but for one flaw of one surface.
 spec fn finding_with(plan: Plan, surface: Int, flaw: Flaw, share: F64) -> Finding {
   lens = Lens.with_errors(plan.design, tolerance.one_error(plan.tolerances, surface, flaw, share))
-  plan.finding(lens, plan.beam.shine_through(lens))
+  plan.finding(lens, TracedBeam.of(plan.beam, lens))
 }
 
 fn growth(plan: Plan, surface: Int, flaw: Flaw) -> F64? {
@@ -62,7 +63,7 @@ fn growth(plan: Plan, surface: Int, flaw: Flaw) -> F64? {
   for direction in [-1.0, 1.0] {
     errors = tolerance.one_error(plan.tolerances, surface, flaw, direction)
     lens = Lens.with_errors(plan.design, errors)
-    :blur(blur) = plan.inspect(lens, plan.beam.shine_through(lens)) else return none
+    :blur(blur) = plan.inspect(lens, TracedBeam.of(plan.beam, lens)) else return none
     worst = max(worst, blur)
   }
 

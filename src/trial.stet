@@ -1,10 +1,11 @@
 // Imagines one lens from the workshop, refocuses it and decides whether it passes.
-import ./beam { Beam, Bundle, TracedBeam, RayCounts }
+import ./beam { Beam }
 import ./design { Design }
 import ./lens { Lens }
 import ./sharpness { arriving_area, best_focus, blur_at, is_measurable }
 import ./spot { Image }
 import ./tolerance { Errors, Tolerances }
+import ./tracing { Bundle, RayCounts, TracedBeam }
 
 // With fewer of a design's rays arriving at some angle, chance would fail good lenses as too dark.
 pub const min_nominal_arrivals = 40
@@ -45,15 +46,15 @@ pub type Plan {
   claim identical(least_blur(@beam, Lens.new(@design)), @nominal_blur)
   claim identical(
     @nominal_light,
-    @beam.shine_through(Lens.new(@design)).bundles.map(each => arriving_area(each)),
+    TracedBeam.of(@beam, Lens.new(@design)).bundles.map(each => arriving_area(each)),
   )
 
   // No lens is judged against a handful of rays.
-  claim every each in @beam.shine_through(Lens.new(@design)).bundles { each.rays.arrived >= 40 }
+  claim every each in TracedBeam.of(@beam, Lens.new(@design)).bundles { each.rays.arrived >= 40 }
 
 // A lens's blur at its own best focus, or none if it has no focus.
 pub spec fn least_blur(beam: Beam, lens: Lens) -> F64? {
-  traced = beam.shine_through(lens)
+  traced = TracedBeam.of(beam, lens)
   blur_at(traced, lens.last_vertex, try best_focus(traced, lens.last_vertex))
 }
 
@@ -185,11 +186,11 @@ pub fn Plan.imagine(self, number: Int) -> Lens {
 pub fn Plan.run_trial(self, number: Int) -> Trial {
   claim result.rays.adds_up() and result.rays.launched == @beam.size()
   claim (result.verdict is :passed) == @is_fit_to_sell(@imagine(number))
-  claim (result.verdict is :too_dark) == not @is_bright(@beam.shine_through(@imagine(number)))
-  claim result.rays == @beam.shine_through(@imagine(number)).rays
+  claim (result.verdict is :too_dark) == not @is_bright(TracedBeam.of(@beam, @imagine(number)))
+  claim result.rays == TracedBeam.of(@beam, @imagine(number)).rays
 
   lens = @imagine(number)
-  traced = @beam.shine_through(lens)
+  traced = TracedBeam.of(@beam, lens)
   verdict: Verdict = match @inspect(lens, traced) {
     :dark => :too_dark
     :unfocused => :too_blurred
@@ -202,7 +203,7 @@ pub fn Plan.run_trial(self, number: Int) -> Trial {
 // What a customer needs: enough light at every angle, and a sharp picture on a sensor that is
 // behind the lens.
 spec fn Plan.is_fit_to_sell(self, lens: Lens) -> Bool {
-  traced = @beam.shine_through(lens)
+  traced = TracedBeam.of(@beam, lens)
   @is_bright(traced)
     and best_focus(traced, lens.last_vertex) is some(distance)
     and distance > 0.0

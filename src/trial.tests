@@ -82,7 +82,7 @@ test "a lens that comes out diverging doesn't pass, whatever blur is allowed" {
 // Judges a perfect lens as if only so many of its rays had arrived at one angle.
 fn is_dark_with(plan: Plan, angle: Int, arrived: Int) -> Bool {
   (lens, launched) = (Lens.new(plan.design), plan.beam.points.size)
-  var traced = plan.beam.shine_through(lens)
+  var traced = TracedBeam.of(plan.beam, lens)
   traced.bundles[angle].arrivals.truncate(arrived)
   traced.bundles[angle].rays = RayCounts { launched, arrived, blocked: launched - arrived }
   plan.inspect(lens, traced) is :dark
@@ -193,14 +193,14 @@ test "a lens that can't be aimed at doesn't pass by the luck of a few rays" {
   sloppy = Tolerances { curvature: 0.003, gap: 0.5, decenter: 0.2, tilt: 1.0 }
   plan = samples.plan(design, [sloppy], rays: 256, is_aimed: true, angles: [19.9], max_blur: 1e9)
   fine = Beam { ..plan.beam, points: samples.grid(250), is_aimed: false }
-  whole = fine.shine_through(Lens.new(design)).bundles[0].light()
+  whole = TracedBeam.of(fine, Lens.new(design)).bundles[0].light()
 
   var unaimed = 0
   for number in 0..60 {
     trial = plan.run_trial(number)
     if trial.rays.arrived < 20 { unaimed += 1 }
     if trial.verdict is :passed {
-      expect fine.shine_through(plan.imagine(number)).bundles[0].light() >= 0.89 * whole
+      expect TracedBeam.of(fine, plan.imagine(number)).bundles[0].light() >= 0.89 * whole
     }
   }
 
@@ -212,7 +212,7 @@ test "a few rays of the wide beam will do, if they show plenty of light" {
   (percent, arrived) = (each(0, 90), each(3, 7, 8))
   plan = narrowing_plan(Tolerances {}, percent, 40, is_aimed: true)
   lens = Lens.new(plan.design)
-  var arrivals = plan.beam.shine_through(lens).bundles[0].arrivals
+  var arrivals = TracedBeam.of(plan.beam, lens).bundles[0].arrivals
   arrivals.truncate(arrived)
 
   rays = RayCounts { launched: 40, arrived, blocked: 40 - arrived }
@@ -225,7 +225,7 @@ test "a few rays of the wide beam will do, if they show plenty of light" {
 fn expect_judged_by_area(design: Design, errors: Errors, degrees: F64, kept: F64, is_aimed: Bool) {
   beam = Beam.new(design, 2000, [degrees], is_aimed)
   lens = Lens.with_errors(design, [errors])
-  traced = beam.shine_through(lens)
+  traced = TracedBeam.of(beam, lens)
   for min_light_percent in [60, 80, 90, 97] {
     plan = Plan.of(design, beam, [Tolerances {}], 1, Goal { max_blur: 1e9, min_light_percent })
     wanted = F64(min_light_percent) / 100.0

@@ -1,11 +1,12 @@
-import ./beam { Beam, FieldAngle, FieldAngles, RayCounts, RaysPerAngle }
+import ./beam { Beam, FieldAngle, FieldAngles, RaysPerAngle }
 import ./design { Surface }
 import ./samples
 import ./spot { Image }
 import ./tolerance { Errors }
+import ./tracing { RayCounts, TracedBeam }
 
 fn counts(design: Design, rays: RaysPerAngle, angles: FieldAngles) -> RayCounts {
-  Beam.new(design, rays, angles, is_aimed: false).shine_through(Lens.new(design)).rays
+  TracedBeam.of(Beam.new(design, rays, angles, is_aimed: false), Lens.new(design)).rays
 }
 
 test "the first opening blocks nothing of a slanted beam, until it bulges beyond its rim" {
@@ -79,7 +80,7 @@ fn expect_daylight(curvature: F64, errors: Errors, angle: FieldAngle) {
   for turn in 0..200 {
     (cos, sin) = (F64(turn).cos(), F64(turn).sin())
     points = beam.points.map(p => Point { x: p.x * cos - p.y * sin, y: p.x * sin + p.y * cos })
-    for ray in Beam { ..beam, points }.shine_through(lens).bundles[0].arrivals {
+    for ray in TracedBeam.of(Beam { ..beam, points }, lens).bundles[0].arrivals {
       lit.push(Patch { place: ray.point.minus(lens.faces[0].vertex), light: 1.0 })
     }
 
@@ -127,8 +128,8 @@ test "moving a lens's stop doesn't change how much light it lets through" (
 
   errors = Errors { decenter_x: F64(move.0) / 100.0, decenter_y: F64(move.1) / 100.0 }
   beam = Beam.new(design, 100 + Int(rays), [0.0], is_aimed: false)
-  expect beam.shine_through(Lens.with_errors(design, [Errors {}, errors])).rays
-    == beam.shine_through(Lens.new(design)).rays
+  expect TracedBeam.of(beam, Lens.with_errors(design, [Errors {}, errors])).rays
+    == TracedBeam.of(beam, Lens.new(design)).rays
 }
 
 // The beam is so thin that it has next to no aberration, and narrows to a point 4000 mm inside the
@@ -159,9 +160,9 @@ test "moving a stop doesn't change its light, wherever it stands among other iri
   var errors = List.filled(4, Errors {})
   errors[1 + stop] = Errors { decenter_x: step * F64(move.0), decenter_y: step * F64(move.1) }
   beam = Beam.new(design, 300 + Int(rays), [0.0], is_aimed: false)
-  nominal = beam.shine_through(Lens.new(design)).rays
+  nominal = TracedBeam.of(beam, Lens.new(design)).rays
   expect nominal.arrived > 0
-  expect beam.shine_through(Lens.with_errors(design, errors)).rays == nominal
+  expect TracedBeam.of(beam, Lens.with_errors(design, errors)).rays == nominal
 }
 
 test "a fisheye sees out to 80 degrees, however wide its front opening is" {
@@ -201,7 +202,7 @@ fn expect_harmless_filter(
 
   beam = Beam.new(design, 256, [angle], is_aimed)
   (perfect, moved) = (Lens.new(design), Lens.with_errors(design, errors))
-  (before, after) = (beam.shine_through(perfect), beam.shine_through(moved))
+  (before, after) = (TracedBeam.of(beam, perfect), TracedBeam.of(beam, moved))
 
   // An aim is only found to a part in 100,000, so it may gain or lose a ray at an edge.
   slack = if is_aimed { 0.01 } else { 1e-9 }
