@@ -3,13 +3,14 @@ import format { Flat }
 import json { Json }
 import ./aperture { FNumber }
 import ./beam { FieldAngles, RaysPerAngle }
+import ./darkness { Percent }
 import ./design { Design, Diameter }
 import ./paraxial { Focus }
 import ./spot { Measurement }
 import ./study { Report, TrialCount }
 import ./survey { Sensitivity }
 import ./tolerance { Tolerances }
-import ./trial { BlurLimit, Percent }
+import ./trial { BlurLimit }
 
 const default_rays = 2000
 const default_aim = true

@@ -1,11 +1,12 @@
 // Designs, plans and grids that several modules' tests use.
 import ./approach { Approach }
 import ./beam { Beam, FieldAngles, RaysPerAngle }
+import ./darkness { Percent }
 import ./design { Design, Diameter, Surface }
 import ./lens { Lens }
 import ./outline { Outline }
 import ./tolerance { Tolerances }
-import ./trial { BlurLimit, Goal, Percent, Plan }
+import ./trial { BlurLimit, Goal, Plan }
 import ./vector { Point, Vector }
 
 // Makes a design from rows of radius, gap, opening and index. A radius of 0 stands for flat.

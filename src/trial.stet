@@ -1,23 +1,17 @@
 // Imagines one lens from the workshop, refocuses it and decides whether it passes.
 import ./beam { Beam }
+import ./darkness { Percent }
 import ./design { Design }
 import ./lens { Lens }
 import ./sharpness { arriving_area, best_focus, blur_at, is_measurable }
 import ./spot { Image }
 import ./tolerance { Errors, Tolerances }
-import ./tracing { Bundle, RayCounts, TracedBeam }
+import ./tracing { RayCounts, TracedBeam }
 
 // With fewer of a design's rays arriving at some angle, chance would fail good lenses as too dark.
 pub const min_nominal_arrivals = 40
 
-// This is well under that, so that a design's own beam is never too coarse for its lenses.
-const handful = 30.0
-
-// Areas are rounded, so a lens with just the light that was asked for may seem this much short.
-const rounding = 1e-12
-
 pub type BlurLimit = F64 where it > 0.0, "must be more than 0"
-pub type Percent = Int where 0 <= it <= 100, "must be 0 to 100"
 
 pub data Goal {
   max_blur: BlurLimit,
@@ -25,11 +19,6 @@ pub data Goal {
   // At each angle, this share of the design's own light has to arrive. Otherwise a lens could
   // pass by losing the rays that blur it.
   min_light_percent: Percent,
-}
-
-// Light can't be measured finely enough to ask for all of it.
-fn Goal.judged_percent(self) -> F64 {
-  if @min_light_percent == 100 { 99.5 } else { F64(@min_light_percent) }
 }
 
 // Everything that a trial depends on. It has its own copy of the design.
@@ -109,31 +98,13 @@ pub type Finding = dark | unfocused | blur(F64)
 pub fn Plan.inspect(self, lens: Lens, traced: TracedBeam) -> Finding {
   claim identical(result, @finding(lens, traced))
 
-  for i, bundle in traced.bundles {
-    if not @keeps_enough_light(i, bundle) { return :dark }
+  if not darkness.keeps_enough_light(traced, @nominal_light, @goal.min_light_percent) {
+    return :dark
   }
 
   image = Image.of(lens, traced) else return :dark
   prove @is_bright(traced)
   :blur(image.best_spot()?.blur else return :unfocused)
-}
-
-// Each lens gets a beam of its own size, so a count of arrivals wouldn't show its light.
-fn Plan.keeps_enough_light(self, angle: Int, bundle: Bundle) -> Bool {
-  nominal = @nominal_light[angle]
-  100.0 * sure_light(bundle, nominal) >= @goal.judged_percent() * nominal * (1.0 - rounding)
-}
-
-// If a lens gets the wide beam, and its design's light would fill only a handful of those rays,
-// luck could pass a dark lens. So twice the root of its arrivals are then left out.
-fn sure_light(bundle: Bundle, nominal_light: F64) -> F64 {
-  (launched, arrived) = (F64(bundle.rays.launched), F64(bundle.rays.arrived))
-  is_coarse = bundle.coverage == 1.0 and nominal_light * launched < handful * bundle.area
-  if is_coarse {
-    bundle.area * max(arrived - 2.0 * arrived.sqrt(), 0.0) / launched
-  } else {
-    bundle.light()
-  }
 }
 
 pub spec fn Plan.finding(self, lens: Lens, traced: TracedBeam) -> Finding {
@@ -142,31 +113,8 @@ pub spec fn Plan.finding(self, lens: Lens, traced: TracedBeam) -> Finding {
   :blur(blur_at(traced, lens.last_vertex, distance))
 }
 
-// It's the area that counts, whether or not the beam was aimed.
 spec fn Plan.is_bright(self, traced: TracedBeam) -> Bool {
-  is_measurable(traced) and every i, bundle in traced.bundles {
-    nominal = @nominal_light.get(i) else 0.0
-    percent = if @goal.min_light_percent == 100 { 99.5 } else { F64(@goal.min_light_percent) }
-    100.0 * credited_area(bundle, nominal) >= percent * nominal * (1.0 - 1e-12)
-  }
-}
-
-// The light that a lens is credited with. It's all that arrives, unless the wide beam was used, and
-// the design's light is less than that of 30 of its rays.
-spec fn credited_area(bundle: Bundle, nominal: F64) -> F64 {
-  (launched, arrived) = (F64(bundle.rays.launched), F64(bundle.rays.arrived))
-  if bundle.coverage != 1.0 or not (nominal * launched < 30.0 * bundle.area) {
-    return arriving_area(bundle)
-  }
-
-  bundle.area * max(arrived - 2.0 * arrived.sqrt(), 0.0) / launched
-}
-
-// However a lens is aimed at, it's never credited with more light than arrives.
-pub proof fn aim_adds_no_light(bundle: Bundle, nominal: F64) {
-  require 0.0 <= bundle.area <= 1e12, 0 <= bundle.rays.arrived <= bundle.rays.launched
-  require 1 <= bundle.rays.launched <= 10_000
-  claim credited_area(bundle, nominal) <= arriving_area(bundle)
+  darkness.is_bright(traced, @nominal_light, @goal.min_light_percent)
 }
 
 pub type Verdict = passed | too_blurred | too_dark
