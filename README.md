@@ -1,43 +1,77 @@
 # Lens Design Calculator
 
-A TCP server that traces rays through lens designs. Create a handle to a design, ask for its focal
-length and blur, and run seeded manufacturing studies that stream their results in the background.
+A camera lens is a row of curved glass surfaces, and no workshop makes them perfectly. This program
+tells a lens designer what share of the lenses that are made will still be good enough, and which
+surface most needs care. It does so by tracing rays of light, and it also gives a lens's focal
+length, f-number and blur.
+
+It's a server, which you talk to in lines of JSON over TCP. Its main job has three steps:
+1. You describe a *design* by listing its surfaces. The server gives you a number for it, called a
+   *handle*, which you use in later calls.
+2. You ask for a *study* of the design, and give its *tolerances*, which are the largest errors that
+   the workshop may make. The server imagines many lenses with random errors, refocuses each, and
+   counts those that are sharp and bright enough. Each imagined lens is a *trial*.
+3. You read the share that passed, and the study's *ranking*, which lists the surfaces by how much
+   harm their errors do.
+
+## A first study
+Build the server and start it. It saves nothing, and has no sign-in or encryption, so listen only
+where you trust the callers.
 
     stet build
     tmp/main --listen 127.0.0.1:9000
 
-It saves nothing, and has no sign-in or encryption, so listen only where you trust the callers.
-
-## An example
-This makes a 100 mm singlet, measures it and imagines a thousand of them.
+Then run this with Python 3, in another terminal. It describes a *singlet*, which is one piece of
+glass. This one is 10 mm wide in front, where its radius is 50 mm, and has a flat back. The study
+imagines a thousand of them, with each surface's curvature off by up to 0.001 and its tilt by up to
+half a degree, both sideways and up or down. A lens is sharp enough if it blurs a distant point of
+light by no more than 0.003 mm.
 
 ```python
+import json
 import socket
 
+surfaces = [
+    {"curvature": 0.02, "gap": 3, "opening": 10, "index": 1.5},  # the front, then 3 mm of glass
+    {"curvature": 0, "gap": 98, "opening": 11, "index": 1},      # the back, then 98 mm of air
+]
+calls = [
+    {"id": 1, "call": "create", "surfaces": surfaces},
+    {"id": 2, "call": "focus", "design": 1},  # A connection's first design is number 1.
+    {"id": 3, "call": "study", "design": 1, "seed": 7, "trials": 1000, "report_every": 500,
+     "max_blur": 0.003, "tolerances": [{"curvature": 0.001, "tilt": 0.5}]},
+]
+
 server = socket.create_connection(("127.0.0.1", 9000))
-server.sendall(b"""\
-{"id":1,"call":"create","surfaces":[{"curvature":0.02,"gap":3,"opening":10,"index":1.5},{"curvature":0,"gap":98,"opening":11,"index":1}]}
-{"id":2,"call":"focus","design":1}
-{"id":3,"call":"blur","design":1}
-{"id":4,"call":"study","design":1,"seed":7,"trials":1000,"report_every":500,"max_blur":0.003,"tolerances":[{"curvature":0.001,"tilt":0.5}]}
-{"id":5,"call":"release","design":1}
-""")
-server.shutdown(socket.SHUT_WR)
+for call in calls:
+    server.sendall(json.dumps(call).encode() + b"\n")
 for line in server.makefile():
     print(line, end="")
+    if json.loads(line)["type"] in ("finished", "error"):
+        break
 ```
 
-These are the replies, with some fields and digits left out. The release may come at any point in
-the study, which carries on.
+It prints these replies, where … stands for digits and fields that are left out here.
 
-    {"type":"created","id":1,"design":1}
-    {"type":"focus","id":2,"focal_length":100,"back_focus":98,"stop":0,"f_number":10}
-    {"type":"blur","id":3,…,"at_best_focus":{"distance":97.8059,"blur":0.00243,…}}
-    {"type":"started","id":4,"study":1,"nominal_blur":0.00243}
-    {"type":"released","id":5,"design":1}
-    {"type":"ranking","id":4,"surfaces":[{"surface":0,…,"worst_flaw":"curvature"},…]}
-    {"type":"progress","id":4,"tried":500,"passed":453,…,"share_passed":0.906,…}
-    {"type":"finished","id":4,"tried":1000,"passed":917,…,"share_passed":0.917,…}
+```text
+{"type":"created","id":1,"design":1}
+{"type":"focus","id":2,"focal_length":100,"back_focus":98,"stop":0,"f_number":10}
+{"type":"started","id":3,"study":1,"nominal_blur":0.00243…}
+{"type":"ranking","id":3,"surfaces":[{"surface":0,…,"blur_growth":0.00039…,"worst_flaw":"curvature"},{"surface":1,…,"blur_growth":0.00020…}]}
+{"type":"progress","id":3,"tried":500,"passed":453,"too_blurred":47,"too_dark":0,"share_passed":0.906,…}
+{"type":"finished","id":3,"tried":1000,"passed":917,"too_blurred":83,"too_dark":0,"share_passed":0.917,…}
+```
+
+- The design is a 100 mm lens at f/10. Made perfectly, it has a blur of 0.00243 mm, which is its
+  `nominal_blur`.
+- **About 92% of the lenses pass.** That's 917 of the 1000, and the other 83 are too blurred. The
+  same `seed` always gives the same count, and another seed imagines other lenses.
+- **The front, surface 0, most needs care,** since it comes first in the ranking. Its errors can add
+  about 0.0004 mm of blur, which is twice what the back's can. Its `worst_flaw` is its curvature, so
+  that's the tolerance to tighten first.
+
+These answers come from a sample of rays, so read "How far off an answer can be" before you rely on
+one.
 
 ## The protocol
 Each call and each reply is one line of JSON, and a call can have 64 KiB. A call's `id` is any
@@ -55,7 +89,8 @@ replies of studies come in between. Lengths are in millimeters, and angles in de
 | `cancel` | `study`, the number from `started` | `canceled`, after the study's replies end with `stopped` |
 
 Handles and studies belong to their connection, which can have 256 and 16 of them at a time. They end
-with it.
+with it. Studies run in the background, so you can make other calls meanwhile, and releasing a
+design doesn't disturb a study of it.
 
 ### Designs
 A design has 1 to 64 spherical or flat surfaces, in the order that light meets them, starting in air.
@@ -70,6 +105,10 @@ A design has 1 to 64 spherical or flat surfaces, in the order that light meets t
 For an iris, list a flat surface with air on both sides. There is one wavelength, so a glass has one
 index.
 
+A `focus` is *paraxial*, which means that it follows rays that stay close to the axis. Its
+`back_focus` is the distance from the last surface to the focal point. A design is *afocal* if it
+has no such point, as with a window or a telescope.
+
 The `stop` is the surface, numbered from 0, whose opening lets the narrowest level paraxial beam into
 the lens (the first, in a tie). The `f_number` is the focal length, without its sign, over that beam's
 diameter.
@@ -77,6 +116,76 @@ diameter.
 Nothing checks for crossed faces or a negative thickness, in a design or in an imagined lens. A lens
 that can't be made is neither refused nor failed for that, and `set_f_number` may widen a lens until
 its faces cross.
+
+### Blur
+For each of 1 to 8 `angles` from the axis (-89 to 89, by default `[0]`), a parallel beam of `rays`
+rays (3 to 10,000, by default 2000) is traced. With `aim` false, it covers the first surface evenly.
+That's the *wide beam*. With `aim` true, which is the default, it covers just the part of that which
+passes the stop, as "Aiming" explains. The reply has:
+- `rays`: how many were `launched`, and how many `arrived`, were `blocked` or were `reflected`.
+- `arrived_by_angle`. If few arrive, launch more, and leave `aim` true.
+- `light_by_angle`: the area of the incoming light that arrives, in square millimeters, measured
+  square to the beam. It's 0 where nothing arrives.
+- `at_sensor` and `at_best_focus`, each with the sensor's `distance` from the last surface, the
+  `blur` and the `blur_by_angle`. A blur is the RMS distance of the rays from the center of their
+  own angle's spot. The best focus is the one flat plane with the least blur over all the angles.
+  There, and in the overall `blur`, each angle weighs the share of its wide beam that would arrive.
+
+Both spots are null if fewer than three rays arrive at some angle. `at_best_focus` is also null if the
+rays don't converge behind the lens.
+
+### Studies
+| Field | Meaning |
+|-|-|
+| `design`, `rays`, `angles`, `aim` | as for `blur` |
+| `seed` | a signed 64-bit integer |
+| `trials` | how many lenses to imagine, from 1 to 10,000,000 |
+| `tolerances` | a list with one entry for each surface, or a single entry for them all |
+| `max_blur` | the most blur that passes, at each lens's own best focus |
+| `min_light_percent` | the share of the design's light that must still arrive at each angle, from 0 to 100, by default 90 |
+| `report_every` | the number of trials between reports, by default a tenth of them |
+
+An entry of `tolerances` may have a `curvature` (up to 1), `gap` (100), `index` (0.5), `decenter`
+(100) and `tilt` (10). Each is 0 if it's left out. Every error is drawn evenly from minus to plus its
+tolerance, and decenter and tilt are drawn once for x and once for y. Each surface has its own errors,
+even the two sides of one glass, so a study can't describe a well-made element that is badly mounted.
+
+`progress`, `finished` and `stopped` have the running totals: `tried`, `passed`, `too_blurred`,
+`too_dark`, `share_passed` (once a lens has been tried) and `rays`. Each lens gets one verdict:
+- It's too dark if, at some angle, it has less light than `min_light_percent` asks for. It's also
+  too dark if fewer than three rays arrive there, even if that setting is 0.
+- Otherwise, it's too blurred if it has no best focus, or more blur there than `max_blur`.
+- Otherwise, it passes.
+
+Studies share the server's processors, and there's no limit on how much other callers' largest
+studies can slow yours. It can be a hundredfold or more. Only quick calls stay quick.
+
+A client that closes its sending side still gets its studies' results, along with a
+`{"type":"working"}` about once a second.
+
+### How a study judges light
+Light is measured by counting rays, so a study needs at least 40 to arrive at every angle through
+the design with no errors. These are the counts that `blur` gives in `arrived_by_angle`, for the
+same `rays`, `angles` and `aim`. With fewer, it's refused as `too_few_rays`, even if
+`min_light_percent` is 0 or the design has no focus. The message gives the first angle with the
+fewest arrivals, and how many it had. Raise `rays`, or set `aim` if it was false, and ask again. An
+imagined lens may pass with fewer than 40.
+
+Whatever `aim` is, the same seed imagines the same lenses, and each gets a beam that fits it as it
+was made. In trials and in the ranking, its light is compared, as an area, with the design's
+`light_by_angle`. So a lens whose errors narrow its beam, or tilt it away from the light, can be too
+dark even if every ray arrives.
+
+Light can't be measured finely enough to ask for all of it. So a `min_light_percent` of 100 is
+judged as 99.5, whatever `aim` is. Every other percentage means just what it says.
+
+### Rankings
+`ranking` lists the `surfaces`, numbered from 0, beginning with the one that most needs care. To
+rank them, each error is tried alone at both ends of its tolerance. `blur_growth` is the root sum of
+squares of the blur that a surface's errors add, and `worst_flaw` names the worst of them. A surface
+`ruins_lens`, and comes first, if one error can leave the lens too dark or with no focus. Ranking
+takes as long as 14 trials for each surface. That's milliseconds for a triplet, and about two
+minutes for the largest design and beam. With `aim`, it can be ten times that if no aim is found.
 
 ### Setting the f-number
 `set_f_number` widens or narrows the opening of a design's stop until the lens has the `f_number`
@@ -104,24 +213,15 @@ The call is refused for the first of these, and then changes nothing:
   reached, which you can ask for as it's written.
 - `server_full`, and then `too_many_designs`, as for a `create`.
 
-### Blur
-For each of 1 to 8 `angles` from the axis (-89 to 89, by default `[0]`), a parallel beam of `rays`
-rays (3 to 10,000, by default 2000) is traced. With `aim` false, it covers the first surface evenly.
-That's the *wide beam*. With `aim` true, which is the default, it covers just the part of that which
-passes the stop. The reply has:
-- `rays`: how many were `launched`, and how many `arrived`, were `blocked` or were `reflected`.
-- `arrived_by_angle`. If few arrive, launch more, and leave `aim` true.
-- `light_by_angle`: the area of the incoming light that arrives, in square millimeters, measured
-  square to the beam. It's 0 where nothing arrives.
-- `at_sensor` and `at_best_focus`, each with the sensor's `distance` from the last surface, the
-  `blur` and the `blur_by_angle`. A blur is the RMS distance of the rays from the center of their
-  own angle's spot. The best focus is the one flat plane with the least blur over all the angles.
-  There, and in the overall `blur`, each angle weighs the share of its wide beam that would arrive.
+### Errors
+An `error` has a `code` and a `message`.
+- These refuse one call: `bad_call`, `no_such_design`, `no_such_study`, `too_few_rays`, `no_focus`,
+  `out_of_reach`, `too_many_designs`, `too_many_studies` and `server_full`.
+- These have no `id`, and close the connection: `not_a_call` (the line isn't a JSON object with an
+  integer `id`), `line_too_long`, `idle`, `shutting_down` and `server_full`.
 
-Both spots are null if fewer than three rays arrive at some angle. `at_best_focus` is also null if the
-rays don't converge behind the lens.
-
-### How far off a blur can be
+## How far off an answer can be
+### A blur
 A blur is measured from a sample of the light, and no number of rays is always enough. By default, a
 camera lens's blur is usually right to about 0.1%, and can be off by about 1%. It's worse where few
 rays arrive, as in a corner that the lens's rims almost cut off. These are roughly the worst errors
@@ -138,7 +238,27 @@ They aren't guarantees, and a strongly aberrated lens may do worse. A small erro
 also move a pass count a long way, if many lenses are close to `max_blur`. **To check an answer, ask
 again with more `rays`,** such as 10,000. If it moves by more than you can accept, don't rely on it.
 
-### Aiming
+### A lens's light
+Light is sampled as a blur is. With 100 arrivals, each ray is 1% of it, so a tight
+`min_light_percent` needs many.
+
+A lens that gets the wide beam, because `aim` is false or it can't be aimed at, may get only a
+handful of rays through. If the design's light would fill fewer than 30 of that beam's rays, n
+arrivals only count as n − 2√n, so that luck doesn't pass a dark lens. That can fail a good one, and
+more `rays` make it rarer.
+
+### A ranking
+**Few unaimed rays can misorder a ranking.** With `aim` false, an error slides the rays across the
+lens's openings, and the luck of which ones arrive is taken for a change of blur. At 256 rays, a
+surface can come first with under half the worst one's growth. Leave `aim` true, or check with more
+`rays`.
+
+A wide, flat filter in front of the lens is spared that: the rays allow for its gaps and its
+index, so those add no blur and lose no light. With `aim` true, they're as harmless but for the
+aim's own error. That's usually under a millionth of the blur, but one ray at a rim can make it
+0.03%, or over 1% beyond 70 degrees. Very rarely, beyond 80 degrees, the move makes the aim fail.
+
+## Aiming
 A `blur` or a `study` aims its rays unless you set `aim` to false. That matters most when the stop
 blocks much of the wide beam, as it does in a lens that is stopped down, a fisheye or a pinhole. This
 is a singlet with an iris at f/44:
@@ -169,75 +289,18 @@ rays swerve into it with no sign in their neighbors, or if it lies right beside 
 random, strongly aberrated lenses that could be aimed at, the aim never left out more than 0.4% of
 the light that a grid of 280,000 rays found.
 
-### Studies
-| Field | Meaning |
-|-|-|
-| `design`, `rays`, `angles`, `aim` | as for `blur` |
-| `seed` | a signed 64-bit integer |
-| `trials` | how many lenses to imagine, from 1 to 10,000,000 |
-| `tolerances` | a list with one entry for each surface, or a single entry for them all |
-| `max_blur` | the most blur that passes, at each lens's own best focus |
-| `min_light_percent` | the share of the design's light that must still arrive at each angle, from 0 to 100, by default 90 |
-| `report_every` | the number of trials between reports, by default a tenth of them |
-
-An entry of `tolerances` may have a `curvature` (up to 1), `gap` (100), `index` (0.5), `decenter`
-(100) and `tilt` (10). Each is 0 if it's left out. Every error is drawn evenly from minus to plus its
-tolerance, and decenter and tilt are drawn once for x and once for y. Each surface has its own errors,
-even the two sides of one glass, so a study can't describe a well-made element that is badly mounted.
-
-`progress`, `finished` and `stopped` have the running totals: `tried`, `passed`, `too_blurred`,
-`too_dark`, `share_passed` (once a lens has been tried) and `rays`.
-
-Light is measured by counting rays, so a study needs at least 40 to arrive at every angle through
-the design with no errors. These are the counts that `blur` gives in `arrived_by_angle`, for the
-same `rays`, `angles` and `aim`. With fewer, it's refused as `too_few_rays`, even if
-`min_light_percent` is 0 or the design has no focus. The message gives the first angle with the
-fewest arrivals, and how many it had. Raise `rays`, or set `aim` if it was false, and ask again. An
-imagined lens may pass with fewer than 40.
-
-Whatever `aim` is, the same seed imagines the same lenses, and each gets a beam that fits it as it
-was made. In trials and in the ranking, its light is compared, as an area, with the design's
-`light_by_angle`. So a lens whose errors narrow its beam, or tilt it away from the light, can be too
-dark even if every ray arrives.
-
-Light can't be measured finely enough to ask for all of it. So a `min_light_percent` of 100 is
-judged as 99.5, whatever `aim` is. Every other percentage means just what it says. But light is
-sampled as a blur is: with 100 arrivals, each ray is 1% of it, so a tight limit needs many.
-
-A lens that gets the wide beam, because `aim` is false or it can't be aimed at, may get only a
-handful of rays through. If the design's light would fill fewer than 30 of that beam's rays, n
-arrivals only count as n − 2√n, so that luck doesn't pass a dark lens. That can fail a good one, and
-more `rays` make it rarer.
-
-`ranking` lists the `surfaces`, numbered from 0, beginning with the one that most needs care. To
-rank them, each error is tried alone at both ends of its tolerance. `blur_growth` is the root sum of
-squares of the blur that a surface's errors add, and `worst_flaw` names the worst of them. A surface
-`ruins_lens`, and comes first, if one error can leave the lens too dark or with no focus. Ranking
-takes as long as 14 trials for each surface. That's milliseconds for a triplet, and about two
-minutes for the largest design and beam. With `aim`, it can be ten times that if no aim is found.
-
-**Few unaimed rays can misorder a ranking.** With `aim` false, an error slides the rays across the
-lens's openings, and the luck of which ones arrive is taken for a change of blur. At 256 rays, a
-surface can come first with under half the worst one's growth. Leave `aim` true, or check with more
-`rays`. A wide, flat filter in front of the lens is spared that: the rays allow for its gaps and its
-index, so those add no blur and lose no light. With `aim` true, they're as harmless but for the
-aim's own error. That's usually under a millionth of the blur, but one ray at a rim can make it
-0.03%, or over 1% beyond 70 degrees. Very rarely, beyond 80 degrees, the move makes the aim fail.
-
-Studies share the server's processors, and there's no limit on how much other callers' largest
-studies can slow yours. It can be a hundredfold or more. Only quick calls stay quick.
-
-A client that closes its sending side still gets its studies' results, along with a
-`{"type":"working"}` about once a second.
-
-### Errors
-An `error` has a `code` and a `message`.
-- These refuse one call: `bad_call`, `no_such_design`, `no_such_study`, `too_few_rays`, `no_focus`,
-  `out_of_reach`, `too_many_designs`, `too_many_studies` and `server_full`.
-- These have no `id`, and close the connection: `not_a_call` (the line isn't a JSON object with an
-  integer `id`), `line_too_long`, `idle`, `shutting_down` and `server_full`.
-
 ## What's proved, and what's tested
+In short, the counting and judging are proved, and the optics are only tested.
+
+It's proved that each ray is counted exactly once, that a study's counts depend only on its design,
+seed and settings, and that releasing a design doesn't disturb a study. It's also proved that blurs,
+verdicts and rankings follow from the rays that were traced. It's only tested that those rays cover
+the light evenly and bend as real ones do, that the focal length is right, and that calls are read
+and replies are sent correctly.
+
+`stet prove --thorough` checks the proofs, and `stet test --thorough --scripts` runs the tests.
+
+### Proved
 The proofs cover every call that returns. They don't rule out a panic, or say how long a call takes.
 
 Proved of calls:
@@ -285,7 +348,7 @@ Proved of studies:
 It isn't proved that a lens's rays show its true light and blur, so a trial or a ranking can still
 misjudge it, above all where few rays arrive.
 
-Only tested:
+### Only tested
 - The path of a ray and the focal length. They're compared with the lensmaker's equation, Gauss's
   formula, a trigonometric and a geometric ray trace, third-order aberration theory, and exact cases
   such as a ball and a prism.
@@ -298,7 +361,7 @@ Only tested:
 - That an aim covers all the light evenly, that its area and weight are right, and that most of its
   rays arrive. It's compared with exact shapes, and with fine grids in camera lenses and random
   ones.
-- That a `blur` with `aim` false gives the numbers that it did before there was aiming.
+- That a `blur` with `aim` false gives recorded numbers, for a fisheye and a double Gauss.
 - That a camera lens's blur is right to 1% by default. A double Gauss and a triplet are compared
   with a fine grid, out to 20 degrees.
 - That moving a stop, with `aim` false, lets the same number of rays through, even if it isn't the
@@ -315,7 +378,7 @@ Only tested:
 - What the message of `too_few_rays` says, and that it comes before `too_many_studies`.
 - Getting the same replies with many clients at once, and quick answers while studies run.
 
-Checked as the server runs:
+### Checked as the server runs
 - The ranges of a call's numbers, as it's read.
 - That `focus` gives the f-number that was asked for, before any `set_f_number` succeeds. It's proved
   that no call skips this check.
