@@ -152,8 +152,8 @@ even the two sides of one glass, so a study can't describe a well-made element t
 
 `progress`, `finished` and `stopped` have the running totals: `tried`, `passed`, `too_blurred`,
 `too_dark`, `share_passed` (once a lens has been tried) and `rays`. Each lens gets one verdict:
-- It's too dark if, at some angle, it has less light than `min_light_percent` asks for. It's also
-  too dark if fewer than three rays arrive there, even if that setting is 0.
+- It's too dark if, at some angle, its rays show less light than `min_light_percent` asks for. It's
+  also too dark if fewer than three rays arrive there, even if that setting is 0.
 - Otherwise, it's too blurred if it has no best focus, or more blur there than `max_blur`.
 - Otherwise, it passes.
 

@@ -3,7 +3,7 @@ import ./beam { Beam }
 import ./darkness { Percent }
 import ./design { Design }
 import ./lens { Lens }
-import ./sharpness { arriving_area, best_focus, blur_at, is_measurable }
+import ./sharpness { arriving_area, best_focus, blur_at }
 import ./spot { Image }
 import ./tolerance { Errors, Tolerances }
 import ./tracing { RayCounts, TracedBeam }

@@ -16,7 +16,8 @@ test "a bad call is told what's wrong, and the connection carries on" with scena
       (`[]`, "must have 1 to 64 surfaces"),
       (`[{"curvature":0.3,"gap":3,"opening":10,"index":1.5}]`, "wider than its sphere"),
       (
-        `[{"curvature":0,"gap":3,"opening":9,"index":2},{"curvature":0,"gap":-1,"opening":9,"index":1}]`,
+        `[{"curvature":0,"gap":3,"opening":9,"index":2},`
+          + `{"curvature":0,"gap":-1,"opening":9,"index":1}]`,
         `surfaces[1].gap\": must be 0 to 10000`,
       ),
       (`[{"curvature":0.02,"gap":3,"opening":10,"index":0.5}]`, "must be 1 to 5"),
