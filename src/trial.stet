@@ -5,7 +5,7 @@ import ./design { Design }
 import ./lens { Lens }
 import ./sharpness { arriving_area, best_focus, blur_at }
 import ./spot { Image }
-import ./tolerance { Errors, Tolerances }
+import ./tolerance { Tolerances }
 import ./tracing { RayCounts, TracedBeam }
 
 // With fewer of a design's rays arriving at some angle, chance would fail good lenses as too dark.
